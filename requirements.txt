@@ -1,0 +1,1 @@
+# files: legacy/ghazal_store.py

@@ -1,0 +1,74 @@
+// The archive's file format, which legacy/ghazal_store.py defines. Nothing here knows how a refrain
+// is found, so a poem's text is safe whichever parts of its lines are picked.
+import json { Json }
+
+// A range of bytes in a line.
+pub data Span { start: Size, end: Size }
+
+// A line whose refrain has been replaced by the position of its spelling in `Stored.refrain`.
+pub data Shortened { before: Text, spelling: Size, after: Text }
+pub type Line = full(Text) | shortened(Shortened)
+pub Line is Json { tag = :untagged }
+
+pub type Format = Int where it == 1
+
+pub type Stored {
+  pub readonly format: Format,
+  pub readonly refrain: List<Text>,
+  pub readonly lines: List<Line>,
+}
+  claim every line in @lines {
+    if line is :shortened(short) { short.spelling < @refrain.size }
+  },
+    "a line uses a spelling that isn't listed"
+
+pub Stored is Json { is_saved = true }
+
+// Whether a reader gives `text` for this line.
+spec fn expands_to(line: Line, refrain: [Text], text: [u8]) -> Bool {
+  match line {
+    :full(whole) => whole.bytes == text
+    :shortened(short) => short.spelling < refrain.size
+      and short.before.bytes + refrain[short.spelling].bytes + short.after.bytes == text
+  }
+}
+
+// Stores a poem's lines. `spans` says where the refrain is, by the position of each line that has
+// it.
+pub fn Stored.new(source: [Str], spans: Map<Int, Span>) -> Stored {
+  // Every line expands to exactly what was supplied.
+  claim result.lines.size == source.size
+  claim every i in 0..source.size { expands_to(result.lines[i], result.refrain, source[i]) }
+
+  // Just the lines that were picked are shortened.
+  claim every i in 0..source.size { (result.lines[i] is :shortened(_)) == spans.has(i) }
+  claim if spans.is_empty() { result.refrain.is_empty() }
+
+  // No spelling is stored twice.
+  claim every i in 0..result.refrain.size {
+    every j in 0..i { result.refrain[i] != result.refrain[j] }
+  }
+
+  var refrain = List<Text>(), lines = List<Line>()
+  for at, text in source {
+    if spans.get(at) is some(span) {
+      spelling = find_or_add(edit refrain, text[span.start..span.end])
+      short = Shortened { before: text[..span.start], spelling, after: text[span.end..] }
+      lines.push(:shortened(short))
+    } else {
+      lines.push(:full(text))
+    }
+  }
+
+  Stored { format: 1, refrain, lines }
+}
+
+fn find_or_add(edit spellings: List<Text>, take spelling: Text) -> Size {
+  if spellings.find(spelling) is some(at) { return at }
+  spellings.push(spelling)
+  spellings.size - 1
+}
+
+pub fn Stored.encode(self) -> Text { json.pretty(json.encode(self)) + "\n" }
+
+pub fn Stored.decode(file: Str) -> Stored { json.decode<Stored>(file) }
