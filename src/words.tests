@@ -1,0 +1,24 @@
+fn written(line: Str) -> List<Text> {
+  split(line).map(word => copy line[word.span.start..word.span.end])
+}
+
+test "any kind of space ends a word" {
+  expect written(" dawa \t kya\u{a0}hai\r") == ["dawa", "kya", "hai"]
+  expect written("").is_empty()
+}
+
+test "punctuation and verse numbers aren't words" {
+  expect written("دوا،کیا ہے؟ (۱۲)") == ["دوا", "کیا", "ہے"]
+  expect written("\u{feff}'Ghalib' “kya hai.”\u{200f}") == ["Ghalib", "kya", "hai"]
+  expect written("* * * ـــ").is_empty()
+}
+
+test "a word isn't cut at a mark inside it, or before a vowel sign" {
+  word = each("dard-e-dil", "sham'a", "ga.e", "جائے\u{200c}گا", "دلِ", "क्या")
+  expect written(word) == [word]
+}
+
+test "a key ignores spacing and encoding, but not spelling" {
+  expect keys("be-wafa جائے\u{200c}گا کیـــا ا\u{653}خر") == ["bewafa", "جائےگا", "کیا", "آخر"]
+  expect keys("Kyā دلِ") == ["Kyā", "دلِ"]
+}
