@@ -25,7 +25,7 @@ pub type Stored {
 pub Stored is Json { is_saved = true }
 
 // Whether a reader gives `text` for this line.
-spec fn expands_to(line: Line, refrain: [Text], text: [u8]) -> Bool {
+pub spec fn expands_to(line: Line, refrain: [Text], text: [u8]) -> Bool {
   match line {
     :full(whole) => whole.bytes == text
     :shortened(short) => short.spelling < refrain.size

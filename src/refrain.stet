@@ -1,0 +1,122 @@
+// Finds a poem's refrain (radif), which follows its rhyme (qafiya). Each ending of a couplet's
+// second line is tried against the whole poem, and the one with the best evidence wins.
+import ./couplets { Couplet, Verse }
+import ./rhyme
+import ./variants { Pattern, Variants }
+
+// The position of the refrain's first word in a verse. The rhyme word comes just before it.
+pub type Start = Size where it >= 1
+
+// A couplet that follows the pattern. Its first line may too, as in the opening couplet (matla).
+pub data Occurrence { couplet: Size, first: Start?, second: Start }
+
+// Candidates are compared by these fields, in order. `different_rhymes` comes first because it
+// finds where the refrain begins. In "dawa kya hai", it's nearly always "kya" that comes before
+// "hai", while the word before "kya hai" keeps changing.
+data Evidence { different_rhymes: Size, is_in_opening: Bool, couplets: Size, phrase_bytes: Size }
+Evidence is Ordered
+
+data Candidate { evidence: Evidence, occurrences: List<Occurrence> }
+
+// Returns the couplets that have the refrain, which is none of them if the poem has no refrain.
+pub fn find(poem: [Couplet], listed: Variants) -> List<Occurrence> {
+  // A refrain is never taken from one couplet, or from just half of them.
+  claim result.is_empty() or (result.size >= 2 and 2 * result.size > poem.size)
+
+  best = candidates(poem, listed)
+      .filter(candidate => rhyme.is_pattern(candidate.occurrences.size, poem.size))
+      .max_by(candidate => candidate.evidence)
+    else return []
+  best.occurrences
+}
+
+fn candidates(poem: [Couplet], listed: Variants) -> List<Candidate> {
+  var found = List<Candidate>(), is_shared = Map<Text, Bool>()
+  for couplet in poem {
+    keys = couplet.second.words.map(word => word.key)
+    var unshared_bytes = 0
+    for start in reverse 1..keys.size {
+      phrase = keys[start..]
+      name = phrase.join(" ")
+      if not is_shared.has(name) {
+        pattern = listed.pattern(phrase)
+        sharing = poem.count(other => not pattern.starts_in(other.second.letters).is_empty())
+        is_shared[name] = rhyme.is_pattern(sharing, poem.size)
+        if is_shared[name] and weigh(poem, phrase, listed) is some(candidate) {
+          found.push(candidate)
+        }
+      }
+
+      // A longer ending can only be shared again if this one stops partway through a listed
+      // spelling.
+      unshared_bytes = if is_shared[name] { 0 } else { unshared_bytes + keys[start].size }
+      if unshared_bytes > listed.longest_spelling { break }
+    }
+  }
+
+  found
+}
+
+// Many Urdu lines end in "hai" by chance. So a phrase is only a refrain if a written rhyme comes
+// before it, or else if both lines of the opening couplet have it.
+fn weigh(poem: [Couplet], phrase: [Text], listed: Variants) -> Candidate? {
+  all = occurrences_of(listed.pattern(phrase), poem)
+  closing_words = all.map(found => rhyme_word(poem[found.couplet].second, found.second))
+  letter = rhyme.shared_letter(closing_words, poem.size)
+  occurrences = if letter is some(shared) { rhyming(all, poem, shared) } else { all }
+
+  opening = occurrences.filter(found => found.couplet == 0)
+  evidence = Evidence {
+    different_rhymes: count_different_rhymes(occurrences, poem, listed),
+    is_in_opening: count_different_rhymes(opening, poem, listed) == 2,
+    couplets: occurrences.size,
+    phrase_bytes: phrase.sum(key => key.size),
+  }
+
+  has_rhyme = letter is not none and evidence.different_rhymes >= 2
+  if has_rhyme or evidence.is_in_opening { Candidate { evidence, occurrences } } else { none }
+}
+
+fn occurrences_of(pattern: Pattern, poem: [Couplet]) -> List<Occurrence> {
+  var found = List<Occurrence>()
+  for at, couplet in poem {
+    second = start_of(pattern, couplet.second) else continue
+    found.push(Occurrence { couplet: at, first: start_of(pattern, couplet.first), second })
+  }
+
+  found
+}
+
+// Spaces inside the phrase don't count, but it has to begin where a word does.
+fn start_of(pattern: Pattern, verse: Verse) -> Start? {
+  pattern.starts_in(verse.letters)
+    .filter_map(offset => Start.of(try verse.word_starting_at(offset)))
+    .min()
+}
+
+fn rhyme_word(verse: Verse, start: Start) -> Text { verse.words[start - 1].key }
+
+fn rhyming(occurrences: [Occurrence], poem: [Couplet], letter: Char) -> List<Occurrence> {
+  var kept = occurrences.filter(found => rhymes(poem[found.couplet].second, found.second, letter))
+  for edit found in kept {
+    if found.first is some(start) and not rhymes(poem[found.couplet].first, start, letter) {
+      found.first = none
+    }
+  }
+
+  kept
+}
+
+fn rhymes(verse: Verse, start: Start, letter: Char) -> Bool {
+  rhyme.last_letter(rhyme_word(verse, start)) == letter
+}
+
+fn count_different_rhymes(occurrences: [Occurrence], poem: [Couplet], listed: Variants) -> Size {
+  var written = List<Text>()
+  for found in occurrences {
+    written.push(rhyme_word(poem[found.couplet].second, found.second))
+    if found.first is some(start) { written.push(rhyme_word(poem[found.couplet].first, start)) }
+  }
+
+  Set.of(written.map(word => rhyme.without_marks(listed.standard([word])))).size
+}

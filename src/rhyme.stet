@@ -1,0 +1,23 @@
+// Rhyme as it's written, which is the letters that words end with. Nothing here knows their sound.
+import unicode
+
+// Zer, zabar, pesh and the like are optional in Urdu, as is the sign over a pen name.
+fn is_optional_mark(char: Char) -> Bool { char is '\u{64b}'..='\u{652}' | '\u{610}'..='\u{61a}' }
+
+pub fn without_marks(word: Str) -> Text { unicode.split_where(word, is_optional_mark).join("") }
+
+pub fn last_letter(word: Str) -> Char? { without_marks(word).char_list().last() }
+
+// Whether something that's seen `count` times in `total` is a poem's pattern, and not chance.
+pub fn is_pattern(count: Size, total: Size) -> Bool { count >= 2 and count > total / 2 }
+
+// Returns the letter that the rhyme words of most of `total` lines end with, if there is one.
+pub fn shared_letter(rhyme_words: [Text], total: Size) -> Char? {
+  var counts = Map<Char, Int>()
+  for letter in rhyme_words.filter_map(word => last_letter(word)) { counts.increment(letter) }
+  for letter, count in counts {
+    if is_pattern(count, total) { return letter }
+  }
+
+  none
+}

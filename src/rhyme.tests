@@ -1,0 +1,10 @@
+test "optional marks aren't letters" {
+  expect last_letter("دلِ") == 'ل' and last_letter("میرؔ") == 'ر' and last_letter("दवा") == 'ा'
+}
+
+test "a letter is shared only by more than half of the lines" {
+  expect shared_letter(["hua", "dil", "dawa"], 3) == 'a'
+  expect shared_letter(["hua", "dil", "dawa"], 4) is none
+  expect shared_letter(["hua", "dil", "dawa", "manzil"], 4) is none
+  expect shared_letter(["hua"], 1) is none and shared_letter([], 0) is none
+}

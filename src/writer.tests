@@ -1,0 +1,91 @@
+// Shows how a poem is stored, with brackets around what's taken as its refrain.
+fn marked(poem: Stored) -> Text {
+  poem.lines
+    .map(line => match line {
+      :full(text) => text
+      :shortened(short) => "{short.before}[{poem.refrain[short.spelling]}]{short.after}"
+    })
+    .join("\n")
+}
+
+// Takes the brackets out of a poem, and expects the writer to put them back. " / " is a line break.
+fn check(poem: Str, list: Str = "") {
+  expected = poem.replace(" / ", "\n")
+  expect marked(store(expected.replace("[", "").replace("]", ""), Variants.parse(list))) == expected
+}
+
+test "a refrain closes each couplet, and both lines of the opening one" {
+  check("""
+    دلِ ناداں تجھے ہوا [کیا ہے]
+    آخر اس درد کی دوا [کیا ہے]؟
+
+    ہم ہیں مشتاق اور وہ بیزار
+    یا الٰہی یہ ماجرا [کیا ہے]
+    """)
+}
+
+test "a poem may have no opening couplet, or two" {
+  check("bezar / ye majra [kya hai] / zaban / muddaa [kya hai]")
+  check("hua [hai] / dawa [hai] / ada [hai] / hawa [hai] / bezar / majra [hai]")
+}
+
+test "a refrain is found despite its spacing" {
+  spaced = each("kya  hai", "kya\thai", "kya\u{a0}hai", "kyahai", "kya\u{200c}hai", "kya, hai")
+  check("hua [{spaced}]  \r / dawa  [kya hai] / bezar / majra [kya hai]")
+  check("hua [{spaced}] / dawa [{spaced}] / bezar / majra [kya hai]")
+}
+
+test "a variant spelling counts only if it's listed" {
+  check("hua [kya hai] / dawa [kya hai] / bezar / majra [kia hai]", "kya = kia")
+  check("hua [kya hai] / dawa [kya hai] / bezar / majra kia hai / zaban / muddaa [kya hai]")
+}
+
+test "spacing and spelling may differ at once" {
+  check("hua [kya hai] / dawa [kiahay] / bezar / majra [kya hay]", "kya = kia\nhai = hay")
+}
+
+test "a variant may have several words" {
+  check("گفتگو [کیوں کر ہو] / آرزو [کیونکر ہو] / دل / جستجو [کیوں کر ہو]", "کیوں کر = کیونکر")
+  check("one / hua [a b] / two / dawa [c d]", "a b = c d")
+}
+
+test "the rhyme's letters aren't part of the refrain" {
+  check("wo aata [hai] / wo jaata [hai] / bezar / wo gaata [hai]")
+}
+
+test "a refrain isn't cut out of a longer word" {
+  joined = each("majrakya hai", "majra-kya hai", "majra\u{200c}kya hai")
+  check("hua [kya hai] / dawa [kya hai] / bezar / ya {joined} / zaban / muddaa [kya hai]")
+}
+
+test "a couplet that departs from the pattern is kept in full, and doesn't shorten the refrain" {
+  ending = each("kuch aur", "wafa nahin hai", "chala gaya hai", "dil kya hai", "kya hai")
+  check("hua [kya hai] / dawa [kya hai] / ada kya hai / {ending} / zaban / muddaa [kya hai]")
+  check("ada kya hai / {ending} / a / hua [kya hai] / b / dawa [kya hai] / c / wafa [kya hai]")
+}
+
+test "a first line that has the refrain but not the rhyme is kept in full" {
+  check("hua [hai] / dawa [hai] / wo bezar hai / majra [hai]")
+}
+
+test "a rhyme word that's used again isn't part of the refrain" {
+  check("ye manzil [hai] / mera dil [hai] / a / tera dil [hai] / b / wo mehfil [hai]")
+}
+
+test "the opening couplet shows a refrain whose rhyme is only for the ear" {
+  check("so high [tonight] / the sky [tonight] / alone / we lie [tonight]")
+}
+
+test "a poem with no refrain isn't given one" {
+  check(
+    each(
+      "",
+      "hua kya hai / dawa kya hai",  // a lone couplet
+      "wo aata / wo jaata / bezar / wo gaata",  // only a rhyme
+      "ye manzil / mera dil / a / wo mehfil / b / tera dil / c / ek sahil",  // only half
+      "ye manzil / mera dil / a / wo mehfil / ye manzil / mera dil",  // a couplet that's sung twice
+      "a / subah hai / b / shaam hai / c / raat hai",  // neither a rhyme nor an opening couplet
+      "aata hai / jaata hai / dil tha / sahil tha",  // a different ending in each couplet
+    )
+  )
+}
