@@ -10,10 +10,17 @@ pub type Start = Size where it >= 1
 // A couplet that follows the pattern. Its first line may too, as in the opening couplet (matla).
 pub data Occurrence { couplet: Size, first: Start?, second: Start }
 
-// Candidates are compared by these fields, in order. `different_rhymes` comes first because it
-// finds where the refrain begins. In "dawa kya hai", it's nearly always "kya" that comes before
-// "hai", while the word before "kya hai" keeps changing.
-data Evidence { different_rhymes: Size, is_in_opening: Bool, couplets: Size, phrase_bytes: Size }
+// Candidates are compared by these fields, in order. The number of different `words_before` comes
+// first because it finds where the refrain begins. In "dawa kya hai", it's nearly always "kya" that
+// comes before "hai", while the word before "kya hai" keeps changing.
+data Evidence {
+  words_before: Size,
+  is_in_opening: Bool,
+  has_rhyme: Bool,
+  couplets: Size,
+  phrase_bytes: Size,
+}
+
 Evidence is Ordered
 
 data Candidate { evidence: Evidence, occurrences: List<Occurrence> }
@@ -65,16 +72,20 @@ fn weigh(poem: [Couplet], phrase: [Text], listed: Variants) -> Candidate? {
   letter = rhyme.shared_letter(closing_words, poem.size)
   occurrences = if letter is some(shared) { rhyming(all, poem, shared) } else { all }
 
-  opening = occurrences.filter(found => found.couplet == 0)
+  opening = all.filter(found => found.couplet == 0)
   evidence = Evidence {
-    different_rhymes: count_different_rhymes(occurrences, poem, listed),
-    is_in_opening: count_different_rhymes(opening, poem, listed) == 2,
+    words_before: count_words_before(all, poem, listed),
+    is_in_opening: count_words_before(opening, poem, listed) == 2,
+    has_rhyme: letter is not none and count_words_before(occurrences, poem, listed) >= 2,
     couplets: occurrences.size,
     phrase_bytes: phrase.sum(key => key.size),
   }
 
-  has_rhyme = letter is not none and evidence.different_rhymes >= 2
-  if has_rhyme or evidence.is_in_opening { Candidate { evidence, occurrences } } else { none }
+  if evidence.has_rhyme or evidence.is_in_opening {
+    Candidate { evidence, occurrences }
+  } else {
+    none
+  }
 }
 
 fn occurrences_of(pattern: Pattern, poem: [Couplet]) -> List<Occurrence> {
@@ -111,11 +122,15 @@ fn rhymes(verse: Verse, start: Start, letter: Char) -> Bool {
   rhyme.last_letter(rhyme_word(verse, start)) == letter
 }
 
-fn count_different_rhymes(occurrences: [Occurrence], poem: [Couplet], listed: Variants) -> Size {
+// Counts the different words that come before a phrase. First lines after the opening one are left
+// out, since they're free to end in anything.
+fn count_words_before(occurrences: [Occurrence], poem: [Couplet], listed: Variants) -> Size {
   var written = List<Text>()
   for found in occurrences {
     written.push(rhyme_word(poem[found.couplet].second, found.second))
-    if found.first is some(start) { written.push(rhyme_word(poem[found.couplet].first, start)) }
+    if found.couplet == 0 and found.first is some(start) {
+      written.push(rhyme_word(poem[0].first, start))
+    }
   }
 
   Set.of(written.map(word => rhyme.without_marks(listed.standard([word])))).size

@@ -69,6 +69,16 @@ fn find_or_add(edit spellings: List<Text>, take spelling: Text) -> Size {
   spellings.size - 1
 }
 
+// The spelling of the refrain that most lines use.
+pub fn Stored.usual_spelling(self) -> Text? {
+  var counts = List.filled(@refrain.size, 0)
+  for line in @lines {
+    if line is :shortened(short) { counts[short.spelling] += 1 }
+  }
+
+  @refrain[try counts.find_max_by(count => count)]
+}
+
 pub fn Stored.encode(self) -> Text { json.pretty(json.encode(self)) + "\n" }
 
 pub fn Stored.decode(file: Str) -> Stored { json.decode<Stored>(file) }

@@ -13,6 +13,12 @@ pub type Variants {
 
 pub data InvalidLine { line_number: Int }
 
+pub InvalidLine is Shown {
+  fn text(self) -> LogLine {
+    "line {@line_number} should have spellings with = between them"
+  }
+}
+
 pub fn Variants.empty() -> Variants { Variants {} }
 
 // Reads lines such as "kya = kia = kyā". It skips blank lines, and comments that start with #.

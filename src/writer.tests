@@ -1,3 +1,6 @@
+import unicode
+import ./old_archive { OldArchive }
+
 // Shows how a poem is stored, with brackets around what's taken as its refrain.
 fn marked(poem: Stored) -> Text {
   poem.lines
@@ -68,6 +71,17 @@ test "a first line that has the refrain but not the rhyme is kept in full" {
   check("hua [hai] / dawa [hai] / wo bezar hai / majra [hai]")
 }
 
+test "a spelling that matches fewer lines doesn't let in a couplet with no rhyme" {
+  check(
+    "hua [kya hai] / dawa [kyahai] / a / ada [kia hai] / b / ye dil kya hai / c / wafa [kya hai]",
+    "kya = kia",
+  )
+}
+
+test "first lines that end in part of the refrain don't shorten it" {
+  check("aata hai / hua [kya hai] / jaata hai / dawa [kya hai] / gaata hai / wafa [kya hai]")
+}
+
 test "a rhyme word that's used again isn't part of the refrain" {
   check("ye manzil [hai] / mera dil [hai] / a / tera dil [hai] / b / wo mehfil [hai]")
 }
@@ -88,4 +102,52 @@ test "a poem with no refrain isn't given one" {
       "aata hai / jaata hai / dil tha / sahil tha",  // a different ending in each couplet
     )
   )
+}
+
+table Spelling | text: Str {
+  plain        | "ho jaye ga"
+  wide         | "ho \u{a0}jaye\tga"
+  joined       | "hojayega"
+  variant      | "ho jae ga"
+  both         | "ho jaega"
+}
+
+table Departure | text: Str {
+  other_words   | "kuch aur"
+  last_word     | "wo aaye ga"
+  no_rhyme      | "ye dil ho jaye ga"
+  inside_a_word | "wo khafaho jaye ga"
+}
+
+test "a planted refrain is found exactly" (rest: List<(Spelling, Departure?)>, is_spaced: Bool) {
+  var poem: List<Text> = ["juda [ho jaye ga] / khuda [ho jaye ga]"]
+  for at, (spelling, departure) in rest {
+    poem.push("pehla misra / wo {"b".repeat(at + 1)}a [{spelling.text}]!")
+    if departure is some(line) { poem.push("ada ho jaye ga / {line.text}") }
+  }
+
+  if poem.size == 1 { poem = ["juda ho jaye ga / khuda ho jaye ga"] }  // A lone couplet has none.
+  check(poem.join(if is_spaced { "\r\n\r\n" } else { "\n" }), "jaye = jae")
+}
+
+// Random text rarely has a refrain, so lines end in a few of these.
+table Fragment | text: Str {
+  refrain      | "a kya hai"
+  variant      | "a  kiahai"
+  joined       | "akya hai"
+  word         | " hai"
+  stop         | "? \r"
+  gap          | "\n"
+}
+
+test "any text expands exactly, and is only cut between words" (lines: List<(Text, Fragment)>) {
+  text = lines.map(((start, ending)) => "{start}{ending.text}").join("\n")
+  poem = store(text, Variants.parse("kya = kia"))
+  expect OldArchive.expand(poem.encode()) == text
+
+  for line in poem.lines {
+    :shortened(short) = line else continue
+    expect short.before.char_list().last() is some(char) and not unicode.is_letter(char)
+    expect not short.after.chars.any(unicode.is_letter)
+  }
 }
