@@ -47,6 +47,15 @@ fn reads_as(file: Str, text: Str) -> Bool {
   expanded == text
 }
 
+// The names of the stored poems, in order.
+pub fn Archive.names(self) -> List<Text> {
+  io.list_names(@folder).filter_map(file => copy file.strip_suffix(extension)).sorted()
+}
+
+pub fn Archive.load(self, name: Str) -> Stored { Stored.decode(io.read_text(@path_of(name))) }
+
+pub fn Archive.save_index(self, contents: Str) { io.save("{@folder}/refrain-index.csv", contents) }
+
 fn Archive.path_of(self, name: Str) -> Path {
   file_name = "{name}{extension}"
   "{@folder}/{file_name}"

@@ -16,6 +16,8 @@ fn Verse.of_line(position: Size, line: Str) -> Verse? {
   Verse { position, letters: found.map(word => word.key).join(""), words: found }
 }
 
+pub fn Verse.last_word(self) -> read Word { @words[@words.size - 1] }
+
 // Returns the position of the word that starts at this byte of `letters`, if one does.
 pub fn Verse.word_starting_at(self, offset: Int) -> Size? {
   var start = 0

@@ -3,11 +3,16 @@ import cli
 import io
 import printf
 import ./archive { Archive }
+import ./index
 import ./stored { Stored }
 import ./variants { Variants }
 import ./writer
 
-// Stores each POEM in the folder ARCHIVE, with its refrain written once.
+// Nothing is saved but the index, and poems that have passed the checks in `Archive.add`.
+claim never uses files except [files.read, Archive.open, Archive.add, Archive.save_index]
+
+// Stores each POEM in the folder ARCHIVE, with its refrain written once, and indexes the whole
+// folder.
 data Options {
   archive: cli.File,
   poems: List<cli.File>,
@@ -50,6 +55,41 @@ fn add_poem(folder: Archive, file: cli.File, listed: Variants, may_replace: Bool
   Console.print(printf.replace_control_chars("{name}: {summary(poem)}"))
 }
 
+// Returns whether every poem was stored. One that isn't doesn't hold up the others.
+fn add_poems(folder: Archive, options: Options, listed: Variants) -> Bool {
+  var is_complete = true
+  for file in options.poems {
+    add_poem(folder, file, listed, options.may_replace) catch e {
+      is_complete = false
+      match e {
+        archive.Refusal(refusal) => Log.line("ghazal: {file}: {refusal.message}")
+        io.Error(error) => Log.line("ghazal: {error}")
+      }
+    }
+  }
+
+  is_complete
+}
+
+// Returns whether every stored poem is in the index.
+fn rebuild_index(folder: Archive, listed: Variants) -> Bool {
+  names = folder.names()
+  var entries = List<index.Entry>()
+  for name in names {
+    poem = folder.load(name) catch e {
+      Log.line("ghazal: the stored poem {name} is left out of the index: {e}")
+      continue
+    }
+
+    entries.push(index.Entry.new(name, poem, listed))
+  }
+
+  folder.save_index(index.to_csv(entries))
+  with_refrain = entries.count(entry => not entry.refrain.is_empty())
+  Console.print("indexed {entries.size.with_noun("poem", "poems")}, {with_refrain} with a refrain")
+  entries.size == names.size
+}
+
 fn main() -> u8 {
   options = cli.read<Options>("ghazal") catch e { return cli.report(e) }
   if repeated_name(options.poems) is some(name) {
@@ -59,16 +99,10 @@ fn main() -> u8 {
   listed = read_variants(options.variants) catch e { return io.report(2, "ghazal: variants: {e}") }
   folder = Archive.open(options.archive.path()) catch e { return io.report(2, "ghazal: {e}") }
 
-  // One bad poem doesn't hold up the others.
-  var exit_code: u8 = 0
-  for file in options.poems {
-    add_poem(folder, file, listed, options.may_replace) catch e {
-      exit_code = match e {
-        archive.Refusal(refusal) => io.report(1, "ghazal: {file}: {refusal.message}")
-        io.Error(error) => io.report(1, "ghazal: {error}")
-      }
-    }
+  are_all_stored = add_poems(folder, options, listed)
+  are_all_indexed = rebuild_index(folder, listed) catch e {
+    return io.report(1, "ghazal: the index wasn't updated: {e}")
   }
 
-  exit_code
+  if are_all_stored and are_all_indexed { 0 } else { 1 }
 }

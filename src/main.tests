@@ -20,8 +20,10 @@ fn expanded(name: Str) -> Text? { OldArchive.expand(try read_file("out/{name}.gh
 
 test "poems are stored, and the old reader expands them" with scenarios {
   with_tool(() => {
-    expect run_command("out a.txt b.txt --variants list")
-      == CommandResult { stdout: "a: refrain in 3 lines: kya hai\nb: no refrain\n" }
+    expect run_command("out a.txt b.txt --variants list") == CommandResult {
+      stdout: "a: refrain in 3 lines: kya hai\nb: no refrain\nindexed 2 poems, 1 with a refrain\n",
+    }
+
     expect expanded("a") == ghazal and expanded("b") == plain
   })
 }
@@ -30,7 +32,8 @@ test "a poem that can't be read doesn't stop the others" with scenarios {
   with_tool(() => {
     write_file("latin.txt", [0xe9])
     run = run_command("out missing.txt latin.txt b.txt")
-    expect run.exit_code == 1 and run.stdout == "b: no refrain\n"
+    expect run.exit_code == 1
+    expect run.stdout == "b: no refrain\nindexed 1 poem, 0 with a refrain\n"
     expect run.stderr.contains("missing.txt") and run.stderr.contains("latin.txt")
     expect expanded("latin") is none
   })
@@ -38,8 +41,10 @@ test "a poem that can't be read doesn't stop the others" with scenarios {
 
 test "a poem can be stored again, but another text needs --replace" with scenarios {
   with_tool(() => {
-    expect run_command("out a.txt").stdout == "a: refrain in 3 lines: hai\n"
-    expect run_command("out a.txt --variants list").stdout == "a: refrain in 3 lines: kya hai\n"
+    total = "indexed 1 poem, 1 with a refrain\n"
+    expect run_command("out a.txt").stdout == "a: refrain in 3 lines: hai\n{total}"
+    expect run_command("out a.txt --variants list").stdout
+      == "a: refrain in 3 lines: kya hai\n{total}"
 
     refused = run_command("out new/a.txt")
     expect refused.exit_code == 1 and refused.stderr.contains("--replace")
@@ -47,6 +52,34 @@ test "a poem can be stored again, but another text needs --replace" with scenari
 
     expect run_command("out new/a.txt --replace").exit_code == 0
     expect expanded("a") == plain
+  })
+}
+
+fn index_rows() -> List<Text> {
+  file = read_file("out/refrain-index.csv") else panic("there's no index")
+  file.lines()[1..].map(row => copy row)
+}
+
+test "the index covers earlier runs and the old writer's poems" with scenarios {
+  with_tool(() => {
+    write_file("out/old.ghazal.json", OldArchive.store("tu kia hai\nguftagu kia hai", ["kia hai"]))
+    expect run_command("out") == CommandResult { stdout: "indexed 1 poem, 1 with a refrain\n" }
+    expect index_rows() == ["kia hai,u,old"]
+
+    for poem in ["b.txt", "a.txt"] {
+      expect run_command("out {poem} --variants list").exit_code == 0
+    }
+
+    expect index_rows() == ["kya hai,a,a", "kya hai,u,old", ",il,b"]
+  })
+}
+
+test "a damaged file is reported, and the rest are indexed" with scenarios {
+  with_tool(() => {
+    write_file("out/torn.ghazal.json", "half a poem")
+    run = run_command("out b.txt")
+    expect run.exit_code == 1 and run.stderr.contains("torn is left out of the index")
+    expect index_rows() == [",il,b"]
   })
 }
 
@@ -76,9 +109,11 @@ test "two runs at once act as if one ran after the other" with scenarios {
   with_tool(() => check_concurrent("out a.txt", second))
 }
 
-test "whatever fails, a poem is the old one or the new one" with scenarios {
+// The old poem has a refrain and the new one doesn't, so the count that `out` prints tells them
+// apart.
+test "whatever fails, a poem is old or new, and the next run mends the index" with scenarios {
   with_tool(() => {
     expect run_command("out a.txt").exit_code == 0
-    check_all_or_nothing("out new/a.txt --replace")
+    check_all_or_nothing("out new/a.txt --replace", reads: ["out"])
   })
 }

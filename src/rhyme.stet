@@ -21,3 +21,15 @@ pub fn shared_letter(rhyme_words: [Text], total: Size) -> Char? {
 
   none
 }
+
+// Returns the longest ending of the words that have the shared letter, or "" if there isn't one.
+pub fn written_ending(rhyme_words: [Text]) -> Text {
+  letter = shared_letter(rhyme_words, rhyme_words.size) else return ""
+  rhyming = rhyme_words.filter(word => last_letter(word) == letter).map(word => without_marks(word))
+  for (at, _) in unicode.char_indices(rhyming[0]) {
+    ending = rhyming[0][at..]
+    if rhyming.all(word => word.ends_with(ending)) { return ending }
+  }
+
+  panic("the words share their last letter")
+}

@@ -8,3 +8,11 @@ test "a letter is shared only by more than half of the lines" {
   expect shared_letter(["hua", "dil", "dawa", "manzil"], 4) is none
   expect shared_letter(["hua"], 1) is none and shared_letter([], 0) is none
 }
+
+test "the written ending is all that the rhyming words share" {
+  expect written_ending(["habab", "sarab", "gulab"]) == "ab"
+  expect written_ending(["dil", "habab", "sarab"]) == "ab"
+  expect written_ending(["دِل", "منزِل", "محفل"]) == "ل"
+  expect written_ending(["wafa", "bewafa"]) == "wafa"
+  expect written_ending(["high", "sky", "lie"]) == "" and written_ending([]) == ""
+}

@@ -46,5 +46,5 @@ fn spans_by_line(poem: [Couplet], occurrences: [Occurrence]) -> Map<Int, Span> {
 fn span_from(start: Start, verse: Verse) -> Span {
   claim is_closing_words(result, verse)
 
-  Span { start: verse.words[start].span.start, end: verse.words[verse.words.size - 1].span.end }
+  Span { start: verse.words[start].span.start, end: verse.last_word().span.end }
 }

@@ -1,0 +1,67 @@
+// The index by refrain and written rhyme ending. It's worked out from stored poems, so it covers
+// the old writer's too.
+import csv
+import ./couplets
+import ./rhyme
+import ./stored { Stored }
+import ./variants { Variants }
+import ./words
+
+// `refrain` is in its standard spelling. It and `rhyme_ending` are empty if the poem has none.
+pub data Entry { refrain: Text, rhyme_ending: Text, poem: Text }
+
+pub fn Entry.new(name: Str, poem: Stored, listed: Variants) -> Entry {
+  Entry {
+    refrain: listed.standard(words.keys(poem.usual_spelling() else "")),
+    rhyme_ending: rhyme.written_ending(rhyme_words(poem)),
+    poem: name,
+  }
+}
+
+// The words before the refrain, or the couplets' last words if there's no refrain.
+fn rhyme_words(poem: Stored) -> List<Text> {
+  var before_refrain = List<Text>(), full_lines = List<Str>()
+  for line in poem.lines {
+    match line {
+      :full(text) => full_lines.push(text)
+      :shortened(short) => before_refrain.extend(words.keys(short.before).last_items(1))
+    }
+  }
+
+  if not poem.refrain.is_empty() { return before_refrain }
+  couplets.find(full_lines).map(couplet => couplet.second.last_word().key)
+}
+
+// The code points of Urdu's letters aren't in the order of its alphabet.
+const urdu_alphabet: List<Char> = "آابپتٹثجچحخدڈذرڑزژسشصضطظعغفقکگلمنںوؤہۂھءئیےۓ".char_list()
+
+fn sort_key(text: Str) -> List<(Int, Int)> {
+  text.chars.map(char => (urdu_alphabet.find(char) else urdu_alphabet.size, Int(char)))
+}
+
+// Refrains that differ only in their spacing are all listed as the first of them is.
+fn with_shared_headings(take entries: List<Entry>) -> List<Entry> {
+  var headings = Map<Text, Text>()
+  for edit entry in entries {
+    entry.refrain = headings.get_or_insert(entry.refrain.replace(" ", ""), entry.refrain)
+  }
+
+  entries
+}
+
+pub fn to_csv(take entries: List<Entry>) -> Text {
+  var rows = with_shared_headings(entries).map(entry => {
+    order = (entry.refrain.is_empty(), sort_key(entry.refrain), sort_key(entry.rhyme_ending))
+    (order, entry)
+  })
+
+  rows.sort_with((a, b) => a.0 < b.0)
+
+  var out = csv.Writer.for_people(',', line_ending: :lf)
+  out.write_row(["refrain", "rhyme_ending", "poem"])
+  for (_, entry) in rows {
+    out.write_row([entry.refrain, entry.rhyme_ending, entry.poem])
+  }
+
+  "\u{feff}{out.take_text()}"  // Without this mark, Excel garbles Urdu.
+}

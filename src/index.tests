@@ -1,0 +1,40 @@
+import ./writer
+
+fn entry(refrain: Str, rhyme_ending: Str, poem: Str) -> Entry {
+  Entry { refrain, rhyme_ending, poem }
+}
+
+fn entry_of(text: Str) -> Entry {
+  listed = Variants.parse("hai = hay")
+  Entry.new("a", writer.store(text, listed), listed)
+}
+
+test "a poem is listed under its refrain's standard spelling" {
+  expect entry_of("habab ki  si hay\nsarab ki si hay\nkahiye\ngulab, kisi hai")
+    == entry("ki si hai", "ab", "a")
+}
+
+test "a poem with no refrain is listed by its rhyme" {
+  expect entry_of("ساز\nکی آواز\nکاکل\nدور دراز") == entry("", "از", "a")
+  expect entry_of("") == entry("", "", "a")
+}
+
+test "rows are grouped by refrain and then by rhyme, in the order of the Urdu alphabet" {
+  entries: List<Entry> = [
+    entry("", "از", "a"),
+    entry("کیا ہے", "و", "b"),
+    entry("میں", "ار", "c"),
+    entry("کیاہے", "ا", "d, e"),
+    entry("پر", "ان", "f"),
+    entry("کیا ہے", "ا", "g"),
+  ]
+  expect to_csv(entries).lines() == [
+    "refrain,rhyme_ending,poem",
+    "پر,ان,f",
+    "کیا ہے,ا,\"d, e\"",
+    "کیا ہے,ا,g",
+    "کیا ہے,و,b",
+    "میں,ار,c",
+    ",از,a",
+  ]
+}

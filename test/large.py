@@ -1,0 +1,44 @@
+#!/usr/bin/env python3
+"""Runs the built program on a large archive, and on poems far longer than any ghazal."""
+
+import csv
+import os
+import random
+import subprocess
+import sys
+from pathlib import Path
+
+sys.dont_write_bytecode = True
+sys.path.insert(0, str(Path(__file__).resolve().parent.parent / "legacy"))
+from ghazal_store import expand
+
+random.seed(1)
+
+
+def words(count):
+    return " ".join("".join(random.choices("ابپتجدرسشکگلمنوہی", k=5)) for _ in range(count))
+
+
+def ghazal(couplets, refrain):
+    ending = f"ار {refrain}" if refrain else ""
+    return "\n".join(f"{words(8)}\n{words(6)}{ending}\n" for _ in range(couplets)), refrain
+
+
+poems = {f"poem-{number}": ghazal(9, words(number % 4)) for number in range(2000)}
+poems["long"] = ghazal(3000, words(2))
+poems["long-without-refrain"] = ghazal(3000, "")
+poems["long-refrain"] = ghazal(5, words(500))
+
+for name, (text, _) in poems.items():
+    Path(f"{name}.txt").write_bytes(text.encode())
+Path("list").write_bytes("".join(f"{words(2)} = {words(2)}\n" for _ in range(5000)).encode())
+
+files = [f"{name}.txt" for name in poems]
+command = [os.environ["PROGRAM"], "archive", "--variants", "list", *files]
+subprocess.run(command, check=True, stdout=subprocess.DEVNULL)
+
+with open("archive/refrain-index.csv", encoding="utf-8-sig", newline="") as index:
+    indexed = {row["poem"]: row["refrain"] for row in csv.DictReader(index)}
+assert indexed == {name: refrain for name, (_, refrain) in poems.items()}
+for name, (text, _) in poems.items():
+    assert expand(Path(f"archive/{name}.ghazal.json").read_bytes()) == text, name
