@@ -67,7 +67,8 @@ fn candidates(poem: [Couplet], listed: Variants) -> List<Candidate> {
 // Many Urdu lines end in "hai" by chance. So a phrase is only a refrain if a written rhyme comes
 // before it, or else if both lines of the opening couplet have it.
 fn weigh(poem: [Couplet], phrase: [Text], listed: Variants) -> Candidate? {
-  all = occurrences_of(listed.pattern(phrase), poem)
+  pattern = listed.pattern(phrase)
+  all = occurrences_of(pattern, poem)
   closing_words = all.map(found => rhyme_word(poem[found.couplet].second, found.second))
   letter = rhyme.shared_letter(closing_words, poem.size)
   occurrences = if letter is some(shared) { rhyming(all, poem, shared) } else { all }
@@ -81,11 +82,21 @@ fn weigh(poem: [Couplet], phrase: [Text], listed: Variants) -> Candidate? {
     phrase_bytes: phrase.sum(key => key.size),
   }
 
-  if evidence.has_rhyme or evidence.is_in_opening {
-    Candidate { evidence, occurrences }
-  } else {
-    none
-  }
+  is_refrain = evidence.is_in_opening
+    or (evidence.has_rhyme and evidence.words_before > count_end_rhymes(poem, phrase, pattern))
+  if is_refrain { Candidate { evidence, occurrences } } else { none }
+}
+
+// Counts the different rhyme words that the poem has if `phrase` is just a rhyme that's used again.
+// "mera dil" and "tera dil" look like a refrain, but not beside "manzil" and "mehfil".
+fn count_end_rhymes(poem: [Couplet], phrase: [Text], pattern: Pattern) -> Size {
+  own = phrase[phrase.size - 1]
+  verses = poem.map(couplet => couplet.second) + [poem[0].first]
+  others = verses
+    .filter(verse => pattern.starts_in(verse.letters).is_empty())
+    .map(verse => verse.last_word().key)
+    .filter(word => rhyme.last_letter(word) == rhyme.last_letter(own))
+  Set.of(others + [own]).size
 }
 
 fn occurrences_of(pattern: Pattern, poem: [Couplet]) -> List<Occurrence> {

@@ -90,6 +90,16 @@ test "the opening couplet shows a refrain whose rhyme is only for the ear" {
   check("so high [tonight] / the sky [tonight] / alone / we lie [tonight]")
 }
 
+test "a rhyme word that closes most couplets isn't a refrain" {
+  check("ye manzil / mera dil / a / tera dil")
+  check("ye manzil / mera dil / a / tera dil / b / wo mehfil")
+  check("a / mera dil / b / tera dil / c / wo mehfil")
+}
+
+test "a line that happens to rhyme with the refrain doesn't hide it" {
+  check("koi / hua [hai] / a / dawa [hai] / b / majra [hai]")
+}
+
 test "a poem with no refrain isn't given one" {
   check(
     each(
