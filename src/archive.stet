@@ -26,6 +26,7 @@ pub fn Archive.add(self, name: Str, text: Str, poem: Stored, may_replace: Bool) 
     any OldArchive.expand(file) returned expanded { file.bytes == saved and expanded == text }
   }
 
+  // A different text is only replaced on request.
   claim before io.save(_, _, _) {
     may_replace or Archive.holds_other_text(_, name, text) returned false
   }

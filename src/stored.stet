@@ -44,6 +44,13 @@ pub fn Stored.new(source: [Str], spans: Map<Int, Span>) -> Stored {
   claim every i in 0..source.size { (result.lines[i] is :shortened(_)) == spans.has(i) }
   claim if spans.is_empty() { result.refrain.is_empty() }
 
+  // They're cut exactly where they were marked.
+  claim every i in 0..source.size {
+    if result.lines[i] is :shortened(short) and spans.get(i) is some(span) {
+      short.before.size == span.start and short.after.size == source[i].size - span.end
+    }
+  }
+
   // No spelling is stored twice.
   claim every i in 0..result.refrain.size {
     every j in 0..i { result.refrain[i] != result.refrain[j] }
