@@ -12,3 +12,17 @@
 5. Each way of writing the refrain is stored once.
 6. No poem is saved until the old reader has expanded its file to the supplied text.
 7. A poem in the archive is never lost, unless I ask for it to be replaced.
+
+## Other rules
+- A refrain needs a word before it in each line, and a sign that it isn't chance. Either both lines of the opening couplet have it after different words, or a written rhyme comes before it in most couplets.
+- If only the rhyme shows it, it must follow more different words than the poem has line endings that rhyme with it, counting itself. Otherwise it's taken for a rhyme word that's used again.
+- Of several possible refrains, the one that follows the most different words wins.
+- Words rhyme in writing if they end in the same letter, ignoring Urdu's optional marks. Variants don't apply to this. If a poem has no written rhyme, the refrain alone is its pattern.
+- A couplet's first line is only shortened if both of its lines follow the pattern.
+- A word ends at any whitespace, or at sentence punctuation such as ، or ؟. A hyphen, an apostrophe, a Roman full stop or a zero-width character doesn't end one, so a refrain that's joined to its rhyme word stays in full.
+- Spaces, hyphens, zero-width characters, tatweel, punctuation around words, verse numbers and Unicode composition don't affect a match. Case, vowel marks and Arabic forms of Urdu letters do, so list those as variants.
+- Variants apply to whole words. Lines of the list that share a spelling are merged.
+- A line with no letters ends a stanza, unless the whole poem is double-spaced. Each stanza is paired from its top, and a line that's left over is kept in full.
+- The index shows a poem's most used refrain in the first listed spelling, and groups refrains that then differ only in spacing. Urdu comes first, in the order of its alphabet, and poems with no refrain come last.
+- The index's rhyme ending is the longest one that the rhyming words share, or empty if most don't rhyme. With no refrain, those are the couplets' last words.
+- Two poems with the same name in one run are refused before anything is stored. A damaged file in the archive is reported, left out of the index, and only overwritten with `--replace`.
