@@ -74,6 +74,110 @@ test "the index covers earlier runs and the old writer's poems" with scenarios {
   })
 }
 
+const lone_couplet = "hasti apni habab ki si hai\nye numaish sarab ki si hai\n"
+const later_couplet = "nazuki us ke lab ki kya kahiye\npankhuri ik gulab ki si hai\n"
+
+const nadan = """
+  dil-e-nadan tujhe hua kya hai
+  aakhir is dard ki dawa kya hai
+
+  ham hain mushtaq aur wo bezar
+  ya ilahi ye majra kia hai
+
+  """
+
+// The opening couplet rhymes only for the ear.
+const bazicha = """
+  بازیچۂ اطفال ہے دنیا مرے آگے
+  ہوتا ہے شب و روز تماشہ مرے آگے
+
+  اک کھیل ہے اورنگ سلیماں مرے نزدیک
+  اک بات ہے اعجاز مسیحا مرے آگے
+
+  ایماں مجھے روکے ہے جو کھینچے ہے مجھے کفر
+  کعبہ مرے پیچھے ہے کلیسا مرے آگے
+
+  """
+
+// Writes NAME.txt and has the old writer store it. Returns the stored file.
+fn store_by_hand(name: Str, text: Str, spellings: [Text]) -> Text {
+  file = OldArchive.store(text, spellings)
+  write_file("{name}.txt", text)
+  write_file("out/{name}.ghazal.json", file)
+  file
+}
+
+fn check_kept(text: Str, spellings: [Text], report: Str, row: Str) {
+  with_tool(() => {
+    file = store_by_hand("one", text, spellings)
+    expect run_command("out one.txt") == CommandResult {
+      stdout: "one: kept the stored refrain in {report}\nindexed 1 poem, 1 with a refrain\n",
+    }
+
+    expect read_file("out/one.ghazal.json") == file
+    expect index_rows() == [row]
+  })
+}
+
+test "a stored refrain is kept if none is found" with scenarios {
+  check_kept(lone_couplet, ["ki si hai"], "2 lines: ki si hai", "ki si hai,ab,one")
+}
+
+test "a stored refrain is kept even in a single line" with scenarios {
+  check_kept(later_couplet, ["ki si hai"], "1 line: ki si hai", "ki si hai,,one")
+}
+
+test "a stored refrain is kept if a shorter one is found" with scenarios {
+  check_kept(nadan, ["kia hai", "kya hai"], "3 lines: kya hai", "kya hai,a,one")
+}
+
+test "a stored refrain is kept if it's found in fewer lines" with scenarios {
+  check_kept(bazicha, ["مرے آگے"], "4 lines: مرے آگے", "مرے آگے,ا,one")
+}
+
+test "a kept refrain is reported in the first stored of the spellings that tie" with scenarios {
+  check_kept(
+    "hua kya hai\ndawa kia hai",
+    ["kia hai", "kya hai"],
+    "2 lines: kia hai",
+    "kia hai,a,one",
+  )
+}
+
+test "--replace stores whatever is found now" with scenarios {
+  with_tool(() => {
+    _ = store_by_hand("one", lone_couplet, ["ki si hai"])
+    expect run_command("out one.txt --replace")
+      == CommandResult { stdout: "one: no refrain\nindexed 1 poem, 0 with a refrain\n" }
+  })
+}
+
+test "one poem keeps its refrain while another gains one" with scenarios {
+  with_tool(() => {
+    _ = store_by_hand("nadan", nadan, ["kia hai", "kya hai"])
+    _ = store_by_hand("hasti", "{lone_couplet}\n{later_couplet}", [])
+    expect run_command("out nadan.txt hasti.txt") == CommandResult {
+      stdout: """
+        nadan: kept the stored refrain in 3 lines: kya hai
+        hasti: refrain in 3 lines: ki si hai
+        indexed 2 poems, 2 with a refrain
+
+        """,
+    }
+  })
+}
+
+test "a variant lengthens a refrain, and a run without it doesn't undo that" with scenarios {
+  with_tool(() => {
+    total = "indexed 1 poem, 1 with a refrain\n"
+    _ = store_by_hand("nadan", nadan, ["hai"])
+    expect run_command("out nadan.txt --variants list")
+      == CommandResult { stdout: "nadan: refrain in 3 lines: kya hai\n{total}" }
+    expect run_command("out nadan.txt")
+      == CommandResult { stdout: "nadan: kept the stored refrain in 3 lines: kya hai\n{total}" }
+  })
+}
+
 test "a damaged file is reported, and the rest are indexed" with scenarios {
   with_tool(() => {
     write_file("out/torn.ghazal.json", "half a poem")
