@@ -178,6 +178,67 @@ test "a variant lengthens a refrain, and a run without it doesn't undo that" wit
   })
 }
 
+// What follows the first letters of a line's rhyme word.
+table Ending | text: Str {
+  usual      | "a kya hai"
+  spaced     | "a  kya hai?\r"
+  variant    | "a kia hai"
+  no_rhyme   | "il kya hai"
+  last_word  | "ar hai"
+  other      | "ar"
+}
+
+table Run   | flags: Str {
+  plain     | ""
+  listing   | "--variants list"
+  replacing | "--replace"
+}
+
+type Endings = List<Ending> where it.size <= 6
+type Runs = List<Run> where 1 <= it.size <= 4
+
+// Each word that a file has as refrain, by its line and its place in that line.
+fn refrain_places(file: Str) -> Set<(Int, Int)> {
+  poem = Stored.decode(file)
+  var places = Set<(Int, Int)>()
+  for at, line in poem.lines {
+    :shortened(short) = line else continue
+    for word in 0..poem.refrain[short.spelling].words().count() {
+      places.add((at, short.before.words().count() + word))
+    }
+  }
+
+  places
+}
+
+test "a poem is stored again unless a word would leave its refrain" (endings: Endings, runs: Runs)
+    with scenarios {
+  lines = endings + [:usual, :usual, :usual]
+  text = List.filled_by(lines.size, at => "wo {"b".repeat(at + 1)}{lines[at].text}").join("\n")
+  entered = each("", "hai", "kya hai", "kya hai,kia hai", " kya hai,kya hai")
+  spellings = entered.split(',').filter(typed => typed != "" and text.contains(" {typed}"))
+
+  with_tool(() => {
+    var expected = store_by_hand("one", text, spellings.map(typed => copy typed))
+    for run in runs {
+      // A second archive shows what's found now, whatever was stored.
+      fresh = run_command("fresh one.txt --replace {if run is :listing { run.flags } else { "" }}")
+      found = read_file("fresh/one.ghazal.json") else panic("the poem wasn't stored")
+
+      again = run_command("out one.txt {run.flags}")
+      if run is :replacing or refrain_places(found).has_all(refrain_places(expected)) {
+        expected = found
+        expect again == fresh
+      } else {
+        expect again.exit_code == 0 and again.stdout.starts_with("one: kept the stored refrain")
+      }
+
+      expect read_file("out/one.ghazal.json") == expected
+      expect expanded("one") == text
+    }
+  })
+}
+
 test "a damaged file is reported, and the rest are indexed" with scenarios {
   with_tool(() => {
     write_file("out/torn.ghazal.json", "half a poem")
