@@ -3,6 +3,7 @@ import glue
 import io
 import ./old_archive { OldArchive }
 import ./stored { Stored }
+import ./words
 
 const extension = ".ghazal.json"
 
@@ -14,33 +15,71 @@ pub table Refusal | message: LogLine {
   name_taken      | "the archive has another text by this name. Rename this one, or use --replace"
 }
 
+// `kept` has the poem that was there already.
+pub type Outcome = saved | kept(Stored)
+
 pub fn Archive.open(take folder: Path) -> Archive {
   io.make_folders(folder)
   Archive { lock: io.lock("{folder}/"), folder }
 }
 
-// Saves `poem`, which is the stored form of `text`.
-pub fn Archive.add(self, name: Str, text: Str, poem: Stored, may_replace: Bool) {
+// Saves `poem`, which is the stored form of `text`, unless a stored refrain has to be kept.
+pub fn Archive.add(self, name: Str, text: Str, poem: Stored, may_replace: Bool) -> Outcome {
   // The very bytes that are saved have been through the old reader.
   claim before io.save(_, saved, _) {
     any OldArchive.expand(file) returned expanded { file.bytes == saved and expanded == text }
   }
 
-  // A different text is only replaced on request.
+  // A different text is only replaced on request, and only then can a word leave a refrain.
   claim before io.save(_, _, _) {
-    may_replace or Archive.holds_other_text(_, name, text) returned false
+    may_replace
+      or any Archive.load_same_text(_, its_name, its_text) returned found {
+        its_name == name
+          and its_text == text
+          and if found is some(earlier) { not loses_refrain_word(earlier, poem) }
+      }
   }
 
   encoded = poem.encode()
   if not reads_as(encoded, text) { fail Refusal.misread }
-  if not may_replace and @holds_other_text(name, text) { fail Refusal.name_taken }
+  if not may_replace and @load_same_text(name, text) is some(earlier) {
+    if loses_refrain_word(earlier, poem) { return :kept(earlier) }
+  }
+
   io.save(@path_of(name), encoded)
+  :saved
 }
 
-// A damaged file counts as another text, since someone may be able to repair it.
-fn Archive.holds_other_text(self, name: Str, text: Str) -> Bool {
-  file = io.read_text(@path_of(name)) catch io.Error { reason: :missing, .. } { return false }
-  not reads_as(file, text)
+// Returns none if the name is free, and fails if it has another text. A damaged file counts as
+// another text, since someone may be able to repair it.
+fn Archive.load_same_text(self, name: Str, text: Str) -> Stored? {
+  file = io.read_text(@path_of(name)) catch io.Error { reason: :missing, .. } { return none }
+  if not reads_as(file, text) { fail Refusal.name_taken }
+  Stored.decode(file) catch _ { fail Refusal.name_taken }
+}
+
+// Both are stored forms of the same text.
+fn loses_refrain_word(earlier: Stored, later: Stored) -> Bool {
+  not refrain_word_ends(later).has_all(refrain_word_ends(earlier))
+}
+
+// Where each word that's stored as refrain ends, in bytes from the start of the poem. Line numbers
+// wouldn't do, since the old reader lets a stored line hold a line feed.
+fn refrain_word_ends(poem: Stored) -> Set<Int> {
+  var ends = Set<Int>(), offset = 0
+  for line in poem.lines {
+    match line {
+      :full(text) => offset += text.size + 1
+      :shortened(short) => {
+        spelling = poem.refrain[short.spelling]
+        start = offset + short.before.size
+        for word in words.split(spelling) { ends.add(start + word.span.end) }
+        offset = start + spelling.size + short.after.size + 1
+      }
+    }
+  }
+
+  ends
 }
 
 fn reads_as(file: Str, text: Str) -> Bool {

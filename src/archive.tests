@@ -1,4 +1,5 @@
 import system { FakeDisk }
+import ./stored { Span }
 
 with Fs, Disk, FileInfo, FileControl = FakeDisk.new()
 
@@ -7,4 +8,45 @@ test "a poem isn't saved if the old reader gives another text" {
   poem = Stored.new(["kia hai"], Map())
   expect folder.add("a", "kya hai", poem, may_replace: true) fails Refusal.misread
   expect io.list_names("out").is_empty()
+}
+
+// Stores a line with the refrain that's in brackets.
+fn from_marked(line: Str) -> Stored {
+  span = Span { start: line.find_or_end('['), end: line.find_or_end(']') - 1 }
+  Stored.new([line.replace("[", "").replace("]", "")], Map.of_pairs([(0, span)]))
+}
+
+fn loses(earlier: Str, later: Str) -> Bool {
+  loses_refrain_word(from_marked(earlier), from_marked(later))
+}
+
+test loses {
+  "dawa [kya hai]", "dawa kya [hai]"       => true
+  "dawa [kya,hai]", "dawa kya,[hai]"       => true
+  "dawa [hai hai]", "dawa hai [hai]"       => true
+  "dawa kya [hai]", "dawa [kya hai]"       => false
+  "dawa [ “kya hai”]", "dawa  “[kya hai]”" => false
+  "दवा [क्या है। (१)]", "दवा [क्या है]। (१)"   => false
+}
+
+test "a refrain is compared by its place in the text, however the file splits that into lines" {
+  folder = Archive.open("out")
+  file = OldArchive.store("hua hai/ada hai", ["hai"]).replace("/", `\n`)
+  io.save("out/a.ghazal.json", file)
+
+  shortened = each(0, 1)
+  poem = Stored.new(["hua hai", "ada hai"], Map.of_pairs([(shortened, Span { start: 4, end: 7 })]))
+  outcome = folder.add("a", "hua hai\nada hai", poem, may_replace: false)
+  expect (outcome is :saved) == (shortened == 1)
+}
+
+test "a refrain isn't lost from a damaged file that the old reader still expands" {
+  folder = Archive.open("out")
+  file = OldArchive.store("hua hai", ["hai"]).replace(`"format": 1`, `"format": true`)
+  expect reads_as(file, "hua hai")
+  io.save("out/a.ghazal.json", file)
+
+  poem = Stored.new(["hua hai"], Map())
+  expect folder.add("a", "hua hai", poem, may_replace: false) fails Refusal.name_taken
+  expect io.read_text("out/a.ghazal.json") == file
 }

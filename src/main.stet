@@ -17,7 +17,7 @@ data Options {
   archive: cli.File,
   poems: List<cli.File>,
   variants: cli.File?,  // spellings that count as the same, in lines such as "kya = kia"
-  may_replace: Bool,    // replace a different text that's stored under the same name
+  may_replace: Bool,    // replace a stored poem even if its text or its refrain would be lost
 }
 
 Options is cli.Cli {
@@ -44,15 +44,25 @@ fn repeated_name(files: [cli.File]) -> Text? {
 
 fn summary(poem: Stored) -> Text {
   refrain = poem.usual_spelling() else return "no refrain"
-  "refrain in {poem.lines.count(line => line is :shortened(_))} lines: {refrain}"
+  "refrain in {poem.shortened_count()} lines: {refrain}"
+}
+
+fn kept_summary(poem: Stored) -> Text {
+  refrain = poem.usual_spelling() else panic("a poem is only kept for its refrain")
+  count = poem.shortened_count()
+  "kept the stored refrain in {count} {if count == 1 { "line" } else { "lines" }}: {refrain}"
 }
 
 fn add_poem(folder: Archive, file: cli.File, listed: Variants, may_replace: Bool) {
   text = io.read_text(file.path())
   poem = writer.store(text, listed)
   name = name_of(file)
-  folder.add(name, text, poem, may_replace)
-  Console.print(printf.replace_control_chars("{name}: {summary(poem)}"))
+  report = match folder.add(name, text, poem, may_replace) {
+    :saved => summary(poem)
+    :kept(earlier) => kept_summary(earlier)
+  }
+
+  Console.print(printf.replace_control_chars("{name}: {report}"))
 }
 
 // Returns whether every poem was stored. One that isn't doesn't hold up the others.

@@ -270,7 +270,7 @@ test "a mistake in the command stores nothing" with scenarios {
 }
 
 test "two runs at once act as if one ran after the other" with scenarios {
-  second = each("out b.txt", "out new/a.txt")
+  second = each("out b.txt", "out new/a.txt", "out a.txt --variants list")
   with_tool(() => check_concurrent("out a.txt", second))
 }
 

@@ -76,7 +76,9 @@ fn find_or_add(edit spellings: List<Text>, take spelling: Text) -> Size {
   spellings.size - 1
 }
 
-// The spelling of the refrain that most lines use.
+pub fn Stored.shortened_count(self) -> Size { @lines.count(line => line is :shortened(_)) }
+
+// The spelling of the refrain that most lines use, or the first stored of those that tie.
 pub fn Stored.usual_spelling(self) -> Text? {
   var counts = List.filled(@refrain.size, 0)
   for line in @lines {
