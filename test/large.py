@@ -10,7 +10,7 @@ from pathlib import Path
 
 sys.dont_write_bytecode = True
 sys.path.insert(0, str(Path(__file__).resolve().parent.parent / "legacy"))
-from ghazal_store import expand
+from ghazal_store import expand, store
 
 random.seed(1)
 
@@ -42,3 +42,14 @@ with open("archive/refrain-index.csv", encoding="utf-8-sig", newline="") as inde
 assert indexed == {name: refrain for name, (_, refrain) in poems.items()}
 for name, (text, _) in poems.items():
     assert expand(Path(f"archive/{name}.ghazal.json").read_bytes()) == text, name
+
+# The whole folder is supplied again, with a hand-entered refrain in each poem that had none.
+for name, (text, refrain) in poems.items():
+    if not refrain:
+        Path(f"archive/{name}.ghazal.json").write_bytes(store(text, text.split()[-1:]).encode())
+
+stored = {path: path.read_bytes() for path in Path("archive").glob("*.json")}
+printed = subprocess.run(command, check=True, stdout=subprocess.PIPE).stdout
+assert printed.count(b"kept the stored refrain") == sum(not refrain for _, refrain in poems.values())
+for path, contents in stored.items():
+    assert path.read_bytes() == contents, path
