@@ -1,19 +1,18 @@
 # Notes
 
-## Open questions
-- **How much repetition makes a refrain?** SPEC.md doesn't say. A missed refrain loses nothing and an invented one is forbidden, so it has to close more than half of the couplets, and at least two. A lone couplet never has one.
-- **Does a couplet with the refrain, but not the rhyme, depart from the pattern?** We say that it does, and keep it in full. Only the writing is seen, so that includes a rhyme for the ear alone, such as ہ among words in ا.
-
 ## Rules that must always hold
 1. My poem expands to exactly the text that I supplied, with its own spellings and spacing.
 2. A refrain is made of whole words, in every line that it's taken from.
 3. A poem that has no refrain is never given one.
-4. A couplet that departs from the pattern is kept in full.
+4. A couplet that departs from the pattern is kept in full, unless that would break rule 8.
 5. Each way of writing the refrain is stored once.
 6. No poem is saved until the old reader has expanded its file to the supplied text.
 7. A poem in the archive is never lost, unless I ask for it to be replaced.
+8. Unless I pass `--replace`, no run takes a word out of a stored refrain, in any line.
 
 ## Other rules
+- A refrain is only found if it closes at least two couplets, and more than half of them.
+- A couplet that has the refrain but not the written rhyme departs from the pattern. That includes a rhyme for the ear alone, such as ہ among words in ا.
 - A refrain needs a word before it in each line, and a sign that it isn't chance. Either both lines of the opening couplet have it after different words, or a written rhyme comes before it in most couplets.
 - If only the rhyme shows it, it must follow more different words than the poem has line endings that rhyme with it, counting itself. Otherwise it's taken for a rhyme word that's used again.
 - Of several possible refrains, the one that follows the most different words wins.
@@ -23,6 +22,8 @@
 - Spaces, hyphens, zero-width characters, tatweel, punctuation around words, verse numbers and Unicode composition don't affect a match. Case, vowel marks and Arabic forms of Urdu letters do, so list those as variants.
 - Variants apply to whole words. Lines of the list that share a spelling are merged.
 - A line with no letters ends a stanza, unless the whole poem is double-spaced. Each stanza is paired from its top, and a line that's left over is kept in full.
+- Spaces, punctuation and verse numbers around a stored refrain's words aren't words, so storing the poem again may move them out of the refrain.
+- A refrain is reported in its most used spelling. A tie goes to the first in the file's list, which for the old writer is the order they were typed in.
 - The index shows a poem's most used refrain in the first listed spelling, and groups refrains that then differ only in spacing. Urdu comes first, in the order of its alphabet, and poems with no refrain come last.
 - The index's rhyme ending is the longest one that the rhyming words share, or empty if most don't rhyme. With no refrain, those are the couplets' last words.
-- Two poems with the same name in one run are refused before anything is stored. A damaged file in the archive is reported, left out of the index, and only overwritten with `--replace`.
+- Two poems with the same name in one run are refused before anything is stored. A damaged file in the archive is reported, left out of the index, and only overwritten with `--replace`, even if the old reader can still expand it.

@@ -14,6 +14,7 @@ Building needs Python 3.11 and a C compiler. Keep the program beside the folder 
     indexed 3 poems, 2 with a refrain
 
 - **A poem** is a UTF-8 file, in Urdu, Devanagari or Roman script, with two lines for each couplet. Blank lines between couplets are optional, but a title needs one after it. NAME.txt is stored as NAME.ghazal.json. A different text with that name is refused, unless you pass `--replace`.
+- **A poem that you supply again** is left byte for byte if any word would drop out of its stored refrain, in any line. The run prints `NAME: kept the stored refrain in N lines: REFRAIN`, which is no failure. Otherwise, or with `--replace`, whatever is found now is stored. A stored poem doesn't say who chose its refrain, so a hand-entered one can still be lengthened, or found in more lines.
 - **The variants** are lines such as `hai = hay = he`. A spelling may have several words, and `#` starts a comment.
 - **The index,** refrain-index.csv, lists the poems by refrain and written rhyme ending, as in `ki si hai,ab,hasti`. Each run rebuilds it from the whole folder, including the old writer's files, so pass the same variants each time. With no poems, that's all that a run does.
 - **The exit code** is 1 if some poem couldn't be stored or indexed, though the others were, and 2 if the run couldn't start.
@@ -34,10 +35,11 @@ NOTES.md says exactly what counts as a refrain.
 
 **Checked on every run,** with a proof that the check can't be skipped
 - The old reader has expanded a file's exact bytes to the supplied text before it's saved.
-- A refrain was found in at least two couplets, and in more than half of them.
-- Without `--replace`, the archive is first asked whether it has another text by that name.
+- A newly found refrain is in at least two couplets, and in more than half of them.
+- Without `--replace`, the archive is first asked whether it has another text by that name. If it has the same text, the two refrains are compared, and the poem is only saved if no word was found to drop out.
 
 **Only tested**
 - Which refrain is found, that a poem without one gets none, and which couplets depart from the pattern. These are judged from the writing alone.
+- Reading the poem that's already stored, telling which words would drop out of its refrain, and storing it again if none would.
 - The variants, the index and the Python module.
 - Two runs at once take turns, and a crash leaves each poem old or new. The index may then be behind until the next run.
