@@ -213,6 +213,7 @@ fn refrain_places(file: Str) -> Set<(Int, Int)> {
 
 test "a poem is stored again unless a word would leave its refrain" (endings: Endings, runs: Runs)
     with scenarios {
+  set_time_limit(120s)
   lines = endings + [:usual, :usual, :usual]
   text = List.filled_by(lines.size, at => "wo {"b".repeat(at + 1)}{lines[at].text}").join("\n")
   entered = each("", "hai", "kya hai", "kya hai,kia hai", " kya hai,kya hai")
