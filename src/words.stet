@@ -22,34 +22,194 @@ fn is_spacing(char: Char) -> Bool {
   char == tatweel or char is '-' | '\u{2010}' | '\u{2011}' or unicode.is_default_ignorable(char)
 }
 
+// The character that starts at this byte, if one does.
+spec fn char_at(line: [u8], at: Int) -> Char? {
+  if 0 <= at < line.size and utf8_whole(line, at) { Char.of(utf8_point(line, at)) } else { none }
+}
+
+spec fn is_separator_at(line: [u8], at: Int) -> Bool {
+  char_at(line, at) is some(char) and is_separator(char)
+}
+
+// Whether the character at this byte is more than a quote, a bracket or the like.
+spec fn is_wording_at(line: [u8], at: Int) -> Bool {
+  char_at(line, at) is some(char) and not is_separator(char) and not is_decoration(char)
+}
+
+// Whether a cut at this byte leaves each word in one piece: any wording before it is parted by a
+// separator from any wording after it.
+pub spec fn is_between_words(line: [u8], cut: Int) -> Bool {
+  every left in 0..cut {
+    every right in cut..line.size {
+      if is_wording_at(line, left) and is_wording_at(line, right) {
+        any at in left..right { is_separator_at(line, at) }
+      }
+    }
+  }
+}
+
+// Whether the character at this byte is a letter. Tatweel and invisible fillers don't count.
+pub spec fn is_letter_at(line: [u8], at: Int) -> Bool {
+  is_wording_at(line, at)
+    and char_at(line, at) is some(char)
+    and unicode.is_letter(char)
+    and not is_spacing(char)
+}
+
+spec fn without_spacing(chars: [Char]) -> [u8] {
+  chars.filter(char => not is_spacing(char)).flat_map(char => "{char}".bytes)
+}
+
+// Whether `word` is one whole word of `line`, and has that word's key.
+pub spec fn is_word_of(line: Str, word: Word) -> Bool {
+  Span { start, end } = word.span
+  start < end <= line.size
+    and is_between_words(line, start)
+    and is_between_words(line, end)
+    and is_wording_at(line, start)
+    and (every at in start..end { not is_separator_at(line, at) })
+    and (any at in start..end { is_letter_at(line, at) })
+    and line.is_boundary(start)
+    and line.is_boundary(end)
+    and word.key == unicode.nfc_spec(without_spacing(line[start..end].chars.remaining()))
+}
+
+// Whether these are all the words of `line`, in order.
+pub spec fn are_words_of(line: Str, words: [Word]) -> Bool {
+  (every word in words { is_word_of(line, word) })
+    and (every i in 0..words.size {
+      every j in 0..i { words[j].span.end < words[i].span.start }
+    })
+    and every at in 0..line.size {
+      if is_letter_at(line, at) {
+        any word in words { word.span.start <= at < word.span.end }
+      }
+    }
+}
+
+// Whether a separator comes after all the wording before this byte.
+spec fn follows_separator(line: [u8], at: Int) -> Bool {
+  every left in 0..at {
+    if is_wording_at(line, left) {
+      any gap in left..at { is_separator_at(line, gap) }
+    }
+  }
+}
+
 pub fn split(line: Str) -> List<Word> {
+  claim are_words_of(line, result)
+
   var words = List<Word>(), start = 0
-  for (at, char) in unicode.char_indices(line) {
-    if not is_separator(char) { continue }
-    if word_within(line, start, at) is some(word) { words.push(word) }
-    start = at + char.utf8_size()
+  while start < line.size {
+    invariant start <= line.size and (start == line.size or follows_separator(line, start))
+    invariant every word in words { is_word_of(line, word) }
+    invariant every word in words { word.span.end < start or start == line.size }
+    invariant every i in 0..words.size {
+      every j in 0..i { words[j].span.end < words[i].span.start }
+    }
+
+    invariant every at in 0..start {
+      if is_letter_at(line, at) {
+        any word in words { word.span.start <= at < word.span.end }
+      }
+    }
+
+    separator = next_separator(line, start)
+    if word_within(line, start, separator.start) is some(span) {
+      prove is_between_words(line, span.start)
+      prove is_between_words(line, span.end)
+      words.push(Word { span, key: key_of(line[span.start..span.end]) })
+    }
+
+    start = separator.end
   }
 
-  if word_within(line, start, line.size) is some(word) { words.push(word) }
   words
 }
 
 pub fn keys(line: Str) -> List<Text> { split(line).map(word => word.key) }
 
+// Returns the character that starts at this byte, and where it ends.
+fn read_char(line: Str, at: Size) -> (Char, Size) {
+  claim char_at(line, at) == result.0 and at < result.1 <= line.size
+  claim every inside in at + 1..result.1 { char_at(line, inside) is none }
+  claim line.is_boundary(result.1)
+
+  var rest = line[at..]
+  char = rest.next_char() else panic("there's no character past the end of a line")
+  (char, line.size - rest.size)
+}
+
+// The end of the line counts as a separator with no bytes.
+fn next_separator(line: Str, start: Size) -> Span {
+  require start <= line.size
+  claim start <= result.start <= result.end <= line.size
+  claim every at in start..result.start { not is_separator_at(line, at) }
+  claim result.start == line.size
+    or (is_separator_at(line, result.start) and result.start < result.end)
+  claim every at in result.start + 1..result.end { char_at(line, at) is none }
+
+  var at = start
+  while at < line.size {
+    invariant start <= at <= line.size
+    invariant every done in start..at { not is_separator_at(line, done) }
+
+    (char, end) = read_char(line, at)
+    if is_separator(char) { return Span { start: at, end } }
+    at = end
+  }
+
+  Span { start: line.size, end: line.size }
+}
+
 // Returns the word between two separators, without any quotes or brackets around it. What has no
 // letter, such as a verse number, isn't a word.
-fn word_within(line: Str, start: Size, end: Size) -> Word? {
-  (leading, rest) = unicode.split_prefix_where(line[start..end], is_decoration)
-  (word, trailing) = unicode.split_suffix_where(rest, is_decoration)
+fn word_within(line: Str, start: Size, end: Size) -> Span? {
+  proved require start <= end <= line.size and (end == line.size or is_separator_at(line, end))
+  proved require every at in start..end { not is_separator_at(line, at) }
+  claim (result is not none) == any at in start..end { is_letter_at(line, at) }
+  claim if result is some(word) {
+    start <= word.start < word.end <= end
+      and is_wording_at(line, word.start)
+      and every at in start..end {
+        if is_wording_at(line, at) { word.start <= at < word.end }
+      }
+  }
+
+  var word: Span? = none, has_letter = false, at = start
+  while at < end {
+    invariant start <= at <= end
+    invariant has_letter == any done in start..at { is_letter_at(line, done) }
+    invariant if word is some(span) {
+      start <= span.start < span.end <= at and is_wording_at(line, span.start)
+    }
+
+    invariant every done in start..at {
+      if is_wording_at(line, done) { word is some(span) and span.start <= done < span.end }
+    }
+
+    (char, next) = read_char(line, at)
+    if not is_decoration(char) {
+      word = Span { start: word?.start else at, end: next }
+      has_letter = has_letter or (unicode.is_letter(char) and not is_spacing(char))
+    }
+
+    at = next
+  }
+
+  if has_letter { word } else { none }
+}
+
+fn key_of(word: Str) -> Text {
+  claim result == unicode.nfc_spec(without_spacing(word.chars.remaining()))
 
   var key = ""
   for char in word.chars {
+    invariant key.bytes + without_spacing(_rest.chars.remaining())
+      == without_spacing(word.chars.remaining())
+
     if not is_spacing(char) { key.push_char(char) }
   }
 
-  if not key.chars.any(unicode.is_letter) { return none }
-  Word {
-    span: Span { start: start + leading.size, end: end - trailing.size },
-    key: unicode.nfc(key),
-  }
+  unicode.nfc(key)
 }

@@ -22,3 +22,14 @@ test "a key ignores spacing and encoding, but not spelling" {
   expect keys("be-wafa جائے\u{200c}گا کیـــا ا\u{653}خر") == ["bewafa", "جائےگا", "کیا", "آخر"]
   expect keys("Kyā دلِ") == ["Kyā", "دلِ"]
 }
+
+// The claims take the list of separators as given, so each is tried here.
+test "sentence punctuation ends a word even with no space after it" {
+  mark = each(",", ";", ":", "!", "?", "…", "—", "،", "؛", "؟", "۔", "।", "॥")
+  expect written("dawa{mark}kya") == ["dawa", "kya"]
+}
+
+test "no kind of hyphen or invisible character ends a word, or counts in its key" {
+  joiner = each("-", "\u{2010}", "\u{2011}", "\u{ad}", "\u{200b}", "\u{200d}", "\u{640}")
+  expect keys("be{joiner}wafa") == ["bewafa"]
+}
