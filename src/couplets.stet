@@ -7,13 +7,28 @@ pub type Verse {
   pub readonly words: List<Word>,
   pub readonly letters: Text,
 } where not words.is_empty()
+  claim @letters == letters_of(@words)
 
 pub data Couplet { first: Verse, second: Verse }
 
+pub spec fn letters_of(run: [Word]) -> [u8] { run.flat_map(word => word.key.bytes) }
+
+// Whether `verse` has the words of the line at its position.
+pub spec fn Verse.is_from(self, lines: [Str]) -> Bool {
+  @position < lines.size and words.are_words_of(lines[@position], @words)
+}
+
 fn Verse.of_line(position: Size, line: Str) -> Verse? {
+  claim if result is some(verse) {
+    verse.position == position and words.are_words_of(line, verse.words)
+  }
+
   found = words.split(line)
   if found.is_empty() { return none }
-  Verse { position, letters: found.map(word => word.key).join(""), words: found }
+
+  var letters = ""
+  for word in found { letters.add(word.key) }
+  Verse { position, letters, words: found }
 }
 
 pub fn Verse.last_word(self) -> read Word { @words[@words.size - 1] }
@@ -29,23 +44,85 @@ pub fn Verse.word_starting_at(self, offset: Int) -> Size? {
   none
 }
 
+// Whether the couplets' lines go down the page, so that no line is used twice.
+pub spec fn are_in_order(poem: [Couplet]) -> Bool {
+  every i, couplet in poem {
+    couplet.first.position < couplet.second.position
+      and every j in 0..i { poem[j].second.position < couplet.first.position }
+  }
+}
+
 // Pairs the lines of each stanza from its top, so that a title or a missing line in one stanza
 // doesn't put the others out of step.
 pub fn find(lines: [Str]) -> List<Couplet> {
+  claim every couplet in result {
+    couplet.first.is_from(lines) and couplet.second.is_from(lines)
+  }
+
+  claim are_in_order(result)
+
   var couplets = List<Couplet>()
-  for stanza in stanzas(lines) {
-    for pair in stanza.chunks(2) {
-      if pair is [first, second] { couplets.push(Couplet { first, second }) }
+  found = stanzas(lines)
+  for at, stanza in found {
+    invariant are_in_order(couplets)
+    invariant every couplet in couplets {
+      couplet.first.is_from(lines) and couplet.second.is_from(lines)
+    }
+
+    invariant every couplet in couplets {
+      every later in at..found.size {
+        every verse in found[later] { couplet.second.position < verse.position }
+      }
+    }
+
+    for pair in 0..stanza.size / 2 {
+      invariant are_in_order(couplets)
+      invariant every couplet in couplets {
+        couplet.first.is_from(lines) and couplet.second.is_from(lines)
+      }
+
+      invariant every couplet in couplets {
+        every later in at + 1..found.size {
+          every verse in found[later] { couplet.second.position < verse.position }
+        }
+      }
+
+      invariant every couplet in couplets {
+        every later in 2 * pair..stanza.size { couplet.second.position < stanza[later].position }
+      }
+
+      couplets.push(Couplet { first: stanza[2 * pair], second: stanza[2 * pair + 1] })
     }
   }
 
   couplets
 }
 
+spec fn go_down(found: [List<Verse>]) -> Bool {
+  every i, stanza in found {
+    every at, verse in stanza {
+      (every earlier in 0..at { stanza[earlier].position < verse.position }) and every j in 0..i {
+        every earlier in found[j] { earlier.position < verse.position }
+      }
+    }
+  }
+}
+
 // A line with no words ends a stanza, unless the whole poem is double-spaced.
 fn stanzas(lines: [Str]) -> List<List<Verse>> {
+  claim every stanza in result {
+    every verse in stanza { verse.is_from(lines) }
+  }
+
+  claim go_down(result)
+
   var found = List<List<Verse>>(), stanza = List<Verse>()
   for position, line in lines {
+    invariant go_down(found + [stanza])
+    invariant every done in found + [stanza] {
+      every verse in done { verse.is_from(lines) and verse.position < position }
+    }
+
     if Verse.of_line(position, line) is some(verse) {
       stanza.push(verse)
     } else if not stanza.is_empty() {
@@ -55,5 +132,5 @@ fn stanzas(lines: [Str]) -> List<List<Verse>> {
 
   if not stanza.is_empty() { found.push(stanza) }
   is_double_spaced = found.all(verses => verses.size == 1)
-  if is_double_spaced { [found.flat_map(verses => verses)] } else { found }
+  if is_double_spaced { [found.map(verses => verses[0])] } else { found }
 }

@@ -76,6 +76,7 @@ pub spec fn is_word_of(line: Str, word: Word) -> Bool {
 
 // Whether these are all the words of `line`, in order.
 pub spec fn are_words_of(line: Str, words: [Word]) -> Bool {
+  opaque
   (every word in words { is_word_of(line, word) })
     and (every i in 0..words.size {
       every j in 0..i { words[j].span.end < words[i].span.start }
