@@ -1,5 +1,7 @@
 // The user's list of spellings that count as the same. A spelling may be several words, as in
 // "کیوں کر = کیونکر". A phrase here is a list of words' keys.
+part pattern
+
 import ./words
 
 // `standard` is the first that was listed, with its spaces. `spellings` have none.
@@ -9,6 +11,16 @@ pub type Variants {
   groups: List<Group> = [],
   group_by_spelling: Map<Text, Size> = Map(),
   pub readonly longest_spelling: Size = 0,  // in bytes
+}
+  claim is_lookup_for(@groups, @group_by_spelling)
+  claim every spelling, _ in @group_by_spelling { spelling.size <= @longest_spelling }
+
+// Whether `lookup` has just the spellings in `groups`, each with the position of its group.
+spec fn is_lookup_for(groups: [Group], lookup: Map<Text, Size>) -> Bool {
+  (every spelling, at in lookup { at < groups.size and groups[at].spellings.has(spelling) })
+    and every at, group in groups {
+      every spelling in group.spellings { lookup.get(spelling) == at }
+    }
 }
 
 pub data InvalidLine { line_number: Int }
@@ -45,6 +57,9 @@ fn Variants.add(edit self, phrases: [List<Text>]) {
   if target == @groups.size { @groups.push(Group { standard: phrases[0].join(" ") }) }
 
   for spelling in listed {
+    invariant target < @groups.size and is_lookup_for(@groups, @group_by_spelling)
+    invariant every known, _ in @group_by_spelling { known.size <= @longest_spelling }
+
     group = @group_by_spelling.get(spelling)
     if group == target { continue }
     joining = if group is some(other) {
@@ -53,19 +68,67 @@ fn Variants.add(edit self, phrases: [List<Text>]) {
       [spelling]
     }
 
-    for member in joining { @group_by_spelling[member] = target }
+    spec before = @group_by_spelling
+    for at, member in joining {
+      invariant every other: Text {
+        @group_by_spelling.get(other)
+          == if joining[..at].has(other) { target } else { before.get(other) }
+      }
+
+      @group_by_spelling[member] = target
+    }
+
     @groups[target].spellings.append(joining)
     @longest_spelling = max(@longest_spelling, spelling.size)
   }
 }
 
+spec fn joined(run: [Text]) -> [u8] { run.flat_map(key => key.bytes) }
+
+// The position of the group that lists these words, whatever their spacing.
+spec fn Variants.group_of(self, run: [Text]) -> Int? {
+  @groups.find_where(group => any spelling in group.spellings { spelling == joined(run) })
+}
+
 // Returns each listed spelling that's made of the last words of `phrase`, as the position of its
 // first word and its group. The longest comes last.
 fn Variants.listed_endings(self, phrase: [Text]) -> List<(Size, Size)> {
+  claim every (start, group) in result {
+    start < phrase.size and @group_of(phrase[start..]) == group
+  }
+
+  claim every start in 0..phrase.size {
+    if @group_of(phrase[start..]) is some(group) {
+      any ending in result { ending.0 == start and ending.1 == group }
+    }
+  }
+
   var found = List<(Size, Size)>(), letters = ""
   for start, key in reverse phrase {
+    invariant letters == joined(phrase[start..])
+    invariant every (from, group) in found {
+      from < phrase.size and @group_of(phrase[from..]) == group
+    }
+
+    invariant every from in start..phrase.size {
+      if @group_of(phrase[from..]) is some(group) {
+        any ending in found { ending.0 == from and ending.1 == group }
+      }
+    }
+
     letters = key + letters
-    if letters.size > @longest_spelling { break }
+    prove phrase[start..] == [key] + phrase[start + 1..]
+    prove letters == joined(phrase[start..])
+    prove @group_of(phrase[start..]) == @group_by_spelling.get(letters)
+    if letters.size > @longest_spelling {
+      prove every from in 0..=start { joined(phrase[from..]).size >= letters.size } by {
+        prove phrase[from..] == phrase[from..start] + phrase[start..]
+        flat_map_join(phrase[from..start], phrase[start..], each => each.bytes)
+      }
+
+      break
+    }
+
     if @group_by_spelling.get(letters) is some(group) { found.push((start, group)) }
   }
 
@@ -88,41 +151,25 @@ pub fn Variants.standard(self, phrase: [Text]) -> Text {
   parts.reversed().join(" ")
 }
 
-// One way to write a phrase's words from `start` up to some later word.
-type Piece { start: Size, letters: Text }
-
-// All the ways to write one phrase. `pieces[i]` has those that end with word i. They're combined
-// while matching, since a list of the combinations would grow exponentially.
-pub type Pattern { pieces: List<List<Piece>> }
-
-pub fn Variants.pattern(self, phrase: [Text]) -> Pattern {
-  var pieces = List<List<Piece>>()
-  for at, key in phrase {
-    var ways: List<Piece> = [Piece { start: at, letters: key }]
-    for (start, group) in @listed_endings(phrase[..at + 1]) {
-      for letters in @groups[group].spellings { ways.push_unique(Piece { start, letters }) }
-    }
-
-    pieces.push(ways)
+// The ways to write a run of words in one piece: a word as it is, or a spelling listed with it.
+spec fn Variants.ways_to_write(self, run: [Text]) -> [Text] {
+  own: [Text] = if run.size == 1 { run } else { [] }
+  if @group_of(run) is some(group) and group < @groups.size {
+    own + @groups[group].spellings
+  } else {
+    own
   }
-
-  Pattern { pieces }
 }
 
-// Returns each offset from which the rest of `letters`, a line with no spaces, spells the phrase.
-pub fn Pattern.starts_in(self, letters: [u8]) -> List<Size> {
-  // `offsets[i]` has the answer for the phrase's words from i on.
-  var offsets = List.filled(@pieces.size + 1, List<Size>())
-  offsets[@pieces.size].push(letters.size)
-  for at, ways in reverse @pieces {
-    for end in replace(edit offsets[at + 1], []) {
-      for way in ways {
-        if letters[..end].ends_with(way.letters) {
-          offsets[way.start].push_unique(end - way.letters.size)
-        }
-      }
+// Whether `letters` from `offset` on, with no spaces, are a spelling of `phrase` from `word` on.
+pub spec fn Variants.spells(self, phrase: [Text], letters: [u8], offset: Int, word: Int) -> Bool {
+  decreases phrase.size - word
+
+  if not 0 <= word < phrase.size { return offset == letters.size }
+
+  any last in word..phrase.size {
+    any way in @ways_to_write(phrase[word..last + 1]) {
+      appears_at(letters, way, offset) and @spells(phrase, letters, offset + way.size, last + 1)
     }
   }
-
-  offsets[0]
 }

@@ -38,3 +38,23 @@ test "a long phrase of variants is matched without trying every mix" {
   // "a a" is "aa" but for its spacing, so sixty words can be written with as few as thirty letters.
   expect starts("a = aa", "a ".repeat(60), "a".repeat(61)) == List.filled_by(32, offset => offset)
 }
+
+type Spelling = a | b | c | d | e | f
+
+test "spellings match just if a chain of lines links them" (lines: List<(Spelling, Spelling)>) {
+  listed = Variants.parse(lines.map(((left, right)) => "{left.name} = {right.name}").join("\n"))
+  for spelling in Spelling.all {
+    var linked = Set.of([spelling])
+    for _ in Spelling.all {
+      for (left, right) in lines {
+        if linked.has(left) or linked.has(right) { linked.extend([left, right]) }
+      }
+    }
+
+    standard = lines.map(line => line.0).first_where(left => linked.has(left)) else spelling
+    expect listed.standard([spelling.name]) == standard.name
+    for other in Spelling.all {
+      expect listed.pattern([spelling.name]).starts_in(other.name).has(0) == linked.has(other)
+    }
+  }
+}
