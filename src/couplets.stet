@@ -33,10 +33,25 @@ fn Verse.of_line(position: Size, line: Str) -> Verse? {
 
 pub fn Verse.last_word(self) -> read Word { @words[@words.size - 1] }
 
+// The byte of `letters` at which this word starts.
+pub spec fn Verse.offset_of(self, word: Int) -> Int {
+  require 0 <= word <= @words.size
+  claim 0 <= result <= @letters.size by { prove @words == @words[..word] + @words[word..] }
+
+  letters_of(@words[..word]).size
+}
+
 // Returns the position of the word that starts at this byte of `letters`, if one does.
 pub fn Verse.word_starting_at(self, offset: Int) -> Size? {
+  claim if result is some(at) { at < @words.size and @offset_of(at) == offset }
+  claim every at in 0..@words.size {
+    if @offset_of(at) == offset { result is some(first) and first <= at }
+  }
+
   var start = 0
   for at, word in @words {
+    invariant start == @offset_of(at) and every done in 0..at { @offset_of(done) != offset }
+
     if start == offset { return at }
     start += word.key.size
   }

@@ -63,13 +63,17 @@ proof fn matches_is_spells(
   }
 }
 
-pub fn Variants.pattern(self, phrase: [Text]) -> Pattern {
-  // It matches every spelling of the phrase, and nothing else.
-  claim every letters: List<u8> {
+// Whether this matches every spelling of `phrase`, and nothing else.
+pub spec fn Pattern.is_for(self, phrase: [Text], listed: Variants) -> Bool {
+  every letters: List<u8> {
     every offset in 0..=letters.size {
-      result.matches(letters, offset, 0) == @spells(phrase, letters, offset, 0)
+      @matches(letters, offset, 0) == listed.spells(phrase, letters, offset, 0)
     }
   }
+}
+
+pub fn Variants.pattern(self, phrase: [Text]) -> Pattern {
+  claim result.is_for(phrase, self)
 
   var pieces = List<List<Piece>>()
   for last in 0..phrase.size {

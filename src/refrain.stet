@@ -23,21 +23,112 @@ data Evidence {
 
 Evidence is Ordered
 
-data Candidate { evidence: Evidence, occurrences: List<Occurrence> }
+// A poem's pattern. `phrase` has the keys of one spelling, and `rhyme` is the last letter of the
+// words before it, if the poem has a written rhyme.
+pub data Refrain { phrase: List<Text>, rhyme: Char?, occurrences: List<Occurrence> }
 
-// Returns the couplets that have the refrain, which is none of them if the poem has no refrain.
-pub fn find(poem: [Couplet], listed: Variants) -> List<Occurrence> {
+data Candidate { evidence: Evidence, refrain: Refrain }
+
+// Whether the verse spells `phrase` from this word to its end, and has some letters before that.
+spec fn is_closed_by(verse: Verse, word: Int, phrase: [Text], listed: Variants) -> Bool {
+  1 <= word < verse.words.size
+    and verse.offset_of(word) > 0
+    and listed.spells(phrase, verse.letters, verse.offset_of(word), 0)
+}
+
+// The first word from which the verse spells `phrase`.
+spec fn phrase_start(verse: Verse, phrase: [Text], listed: Variants) -> Int? {
+  claim if result is some(start) { is_closed_by(verse, start, phrase, listed) }
+  claim every word in 1..verse.words.size {
+    if is_closed_by(verse, word, phrase, listed) { result is some(start) and start <= word }
+  }
+
+  for word in 1..verse.words.size {
+    if is_closed_by(verse, word, phrase, listed) { return word }
+  }
+
+  none
+}
+
+spec fn rhymes_before(verse: Verse, start: Int, letter: Char) -> Bool {
+  1 <= start <= verse.words.size and rhyme.final_letter(verse.words[start - 1].key) == letter
+}
+
+// The word at which the refrain starts, if the verse follows the pattern.
+pub spec fn start_in(verse: Verse, phrase: [Text], letter: Char?, listed: Variants) -> Int? {
+  start = try phrase_start(verse, phrase, listed)
+  if letter is some(shared) and not rhymes_before(verse, start, shared) { none } else { start }
+}
+
+// Whether these are just the couplets that follow the pattern, each with the lines that do.
+pub spec fn are_occurrences(
+  all: [Occurrence],
+  poem: [Couplet],
+  phrase: [Text],
+  letter: Char?,
+  listed: Variants,
+) -> Bool {
+  (every found in all {
+    found.couplet < poem.size
+      and start_in(poem[found.couplet].second, phrase, letter, listed) == found.second
+      and start_in(poem[found.couplet].first, phrase, letter, listed) == found.first
+  })
+    and (every at, couplet in poem {
+      if start_in(couplet.second, phrase, letter, listed) is not none {
+        any found in all { found.couplet == at }
+      }
+    })
+}
+
+// The number of couplets that follow the pattern.
+spec fn count_following(poem: [Couplet], phrase: [Text], letter: Char?, listed: Variants) -> Int {
+  poem.count(couplet => start_in(couplet.second, phrase, letter, listed) is not none)
+}
+
+// Whether most couplets have a written rhyme before the refrain, and it's `letter`. Or else
+// `letter` is none, and the opening couplet has the refrain in both lines.
+spec fn is_more_than_chance(
+  poem: [Couplet],
+  phrase: [Text],
+  letter: Char?,
+  listed: Variants,
+) -> Bool {
+  letter is not none
+    or (poem.size > 0
+      and start_in(poem[0].first, phrase, none, listed) is not none
+      and start_in(poem[0].second, phrase, none, listed) is not none
+      and every other: Char {
+        not rhyme.is_most(count_following(poem, phrase, other, listed), poem.size)
+      })
+}
+
+spec fn Refrain.fits(self, poem: [Couplet], listed: Variants) -> Bool {
+  are_occurrences(@occurrences, poem, @phrase, @rhyme, listed)
+    and @occurrences.size == count_following(poem, @phrase, @rhyme, listed)
+    and is_more_than_chance(poem, @phrase, @rhyme, listed)
+}
+
+pub fn find(poem: [Couplet], listed: Variants) -> Refrain? {
+  claim if result is some(Refrain { phrase, rhyme: letter, occurrences }) {
+    are_occurrences(occurrences, poem, phrase, letter, listed)
+  }
+
   // A refrain is never taken from one couplet, or from just half of them.
-  claim result.is_empty() or (result.size >= 2 and 2 * result.size > poem.size)
+  claim if result is some(found) {
+    rhyme.is_most(count_following(poem, found.phrase, found.rhyme, listed), poem.size)
+      and rhyme.is_most(found.occurrences.size, poem.size)
+  }
 
-  best = candidates(poem, listed)
-      .filter(candidate => rhyme.is_pattern(candidate.occurrences.size, poem.size))
-      .max_by(candidate => candidate.evidence)
-    else return []
-  best.occurrences
+  claim if result is some(found) { is_more_than_chance(poem, found.phrase, found.rhyme, listed) }
+
+  candidates(poem, listed)
+    .filter(candidate => rhyme.is_pattern(candidate.refrain.occurrences.size, poem.size))
+    .max_by(candidate => candidate.evidence)?.refrain
 }
 
 fn candidates(poem: [Couplet], listed: Variants) -> List<Candidate> {
+  claim every candidate in result { candidate.refrain.fits(poem, listed) }
+
   var found = List<Candidate>(), is_shared = Map<Text, Bool>()
   for couplet in poem {
     keys = couplet.second.words.map(word => word.key)
@@ -67,11 +158,19 @@ fn candidates(poem: [Couplet], listed: Variants) -> List<Candidate> {
 // Many Urdu lines end in "hai" by chance. So a phrase is only a refrain if a written rhyme comes
 // before it, or else if both lines of the opening couplet have it.
 fn weigh(poem: [Couplet], phrase: [Text], listed: Variants) -> Candidate? {
-  pattern = listed.pattern(phrase)
-  all = occurrences_of(pattern, poem)
+  claim if result is some(candidate) { candidate.refrain.fits(poem, listed) }
+
+  all = occurrences_of(phrase, poem, listed)
   closing_words = all.map(found => rhyme_word(poem[found.couplet].second, found.second))
   letter = rhyme.shared_letter(closing_words, poem.size)
   occurrences = if letter is some(shared) { rhyming(all, poem, shared) } else { all }
+
+  prove every other: Char {
+    rhyme.count_ending_in(other, closing_words) == count_following(poem, phrase, other, listed)
+  }
+
+  prove are_occurrences(occurrences, poem, phrase, letter, listed)
+  prove occurrences.size == count_following(poem, phrase, letter, listed)
 
   opening = all.filter(found => found.couplet == 0)
   evidence = Evidence {
@@ -83,13 +182,18 @@ fn weigh(poem: [Couplet], phrase: [Text], listed: Variants) -> Candidate? {
   }
 
   is_refrain = evidence.is_in_opening
-    or (evidence.has_rhyme and evidence.words_before > count_end_rhymes(poem, phrase, pattern))
-  if is_refrain { Candidate { evidence, occurrences } } else { none }
+    or (evidence.has_rhyme and evidence.words_before > count_end_rhymes(poem, phrase, listed))
+  if is_refrain {
+    Candidate { evidence, refrain: Refrain { phrase, rhyme: letter, occurrences } }
+  } else {
+    none
+  }
 }
 
 // Counts the different rhyme words that the poem has if `phrase` is just a rhyme that's used again.
 // "mera dil" and "tera dil" look like a refrain, but not beside "manzil" and "mehfil".
-fn count_end_rhymes(poem: [Couplet], phrase: [Text], pattern: Pattern) -> Size {
+fn count_end_rhymes(poem: [Couplet], phrase: [Text], listed: Variants) -> Size {
+  pattern = listed.pattern(phrase)
   own = phrase[phrase.size - 1]
   verses = poem.map(couplet => couplet.second) + [poem[0].first]
   others = verses
@@ -99,45 +203,122 @@ fn count_end_rhymes(poem: [Couplet], phrase: [Text], pattern: Pattern) -> Size {
   Set.of(others + [own]).size
 }
 
-fn occurrences_of(pattern: Pattern, poem: [Couplet]) -> List<Occurrence> {
+spec fn closes_in(found: Occurrence, poem: [Couplet], letter: Char) -> Bool {
+  found.couplet < poem.size and rhymes_before(poem[found.couplet].second, found.second, letter)
+}
+
+fn occurrences_of(phrase: [Text], poem: [Couplet], listed: Variants) -> List<Occurrence> {
+  claim are_occurrences(result, poem, phrase, none, listed)
+  claim result.size == count_following(poem, phrase, none, listed)
+  claim every letter: Char {
+    result.count(each => closes_in(each, poem, letter))
+      == count_following(poem, phrase, letter, listed)
+  }
+
+  claim result.count(each => each.couplet == 0) <= 1
+
+  pattern = listed.pattern(phrase)
   var found = List<Occurrence>()
   for at, couplet in poem {
-    second = start_of(pattern, couplet.second) else continue
-    found.push(Occurrence { couplet: at, first: start_of(pattern, couplet.first), second })
+    invariant are_occurrences(found, poem[..at], phrase, none, listed)
+    invariant found.size == count_following(poem[..at], phrase, none, listed)
+    invariant every letter: Char {
+      found.count(each => closes_in(each, poem, letter))
+        == count_following(poem[..at], phrase, letter, listed)
+    }
+
+    invariant found.count(each => each.couplet == 0) <= min(at, 1)
+
+    prove poem[..at + 1] == poem[..at] + [couplet]
+    second = start_of(pattern, couplet.second, proof_only(phrase), proof_only(listed)) else continue
+    found.push(Occurrence {
+      couplet: at,
+      first: start_of(pattern, couplet.first, proof_only(phrase), proof_only(listed)),
+      second,
+    })
   }
 
   found
 }
 
 // Spaces inside the phrase don't count, but it has to begin where a word does.
-fn start_of(pattern: Pattern, verse: Verse) -> Start? {
-  pattern.starts_in(verse.letters)
+fn start_of(
+  pattern: Pattern,
+  verse: Verse,
+  phrase: ProofOnly<List<Text>>,
+  listed: ProofOnly<Variants>,
+) -> Start? {
+  proved require pattern.is_for(phrase, listed)
+  claim result == phrase_start(verse, phrase, listed)
+
+  prove every word in 1..verse.words.size {
+    is_closed_by(verse, word, phrase, listed)
+      == (verse.offset_of(word) > 0 and pattern.matches(verse.letters, verse.offset_of(word), 0))
+  }
+
+  first = pattern.starts_in(verse.letters)
     .filter_map(offset => Start.of(try verse.word_starting_at(offset)))
     .min()
+  prove if first is some(start) { is_closed_by(verse, start, phrase, listed) }
+  prove every word in 1..verse.words.size {
+    if is_closed_by(verse, word, phrase, listed) { first is some(start) and start <= word }
+  }
+
+  first
 }
 
 fn rhyme_word(verse: Verse, start: Start) -> Text { verse.words[start - 1].key }
 
 fn rhyming(occurrences: [Occurrence], poem: [Couplet], letter: Char) -> List<Occurrence> {
-  var kept = occurrences.filter(found => rhymes(poem[found.couplet].second, found.second, letter))
-  for edit found in kept {
-    if found.first is some(start) and not rhymes(poem[found.couplet].first, start, letter) {
-      found.first = none
+  claim result.size == occurrences.count(found => closes_in(found, poem, letter))
+  claim every kept in result {
+    closes_in(kept, poem, letter) and any found in occurrences {
+      kept.couplet == found.couplet
+        and kept.second == found.second
+        and kept.first
+          == if found.first is some(start)
+              and rhymes_before(poem[found.couplet].first, start, letter) {
+                found.first
+              } else {
+                none
+              }
     }
+  }
+
+  claim every found in occurrences {
+    if closes_in(found, poem, letter) {
+      any kept in result { kept.couplet == found.couplet }
+    }
+  }
+
+  var kept = List<Occurrence>()
+  for found in occurrences {
+    Couplet { first, second } = poem[found.couplet]
+    if not rhymes(second, found.second, letter) { continue }
+    is_first_rhymed = found.first is some(start) and rhymes(first, start, letter)
+    kept.push(if is_first_rhymed { found } else { Occurrence { ..found, first: none } })
   }
 
   kept
 }
 
 fn rhymes(verse: Verse, start: Start, letter: Char) -> Bool {
+  claim result == rhymes_before(verse, start, letter)
+
   rhyme.last_letter(rhyme_word(verse, start)) == letter
 }
 
 // Counts the different words that come before a phrase. First lines after the opening one are left
 // out, since they're free to end in anything.
 fn count_words_before(occurrences: [Occurrence], poem: [Couplet], listed: Variants) -> Size {
+  claim result
+    <= occurrences.size + occurrences.count(found => found.couplet == 0 and found.first is not none)
+
   var written = List<Text>()
-  for found in occurrences {
+  for at, found in occurrences {
+    invariant written.size
+      == at + occurrences[..at].count(done => done.couplet == 0 and done.first is not none)
+
     written.push(rhyme_word(poem[found.couplet].second, found.second))
     if found.couplet == 0 and found.first is some(start) {
       written.push(rhyme_word(poem[0].first, start))

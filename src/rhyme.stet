@@ -6,15 +6,42 @@ fn is_optional_mark(char: Char) -> Bool { char is '\u{64b}'..='\u{652}' | '\u{61
 
 pub fn without_marks(word: Str) -> Text { unicode.split_where(word, is_optional_mark).join("") }
 
-pub fn last_letter(word: Str) -> Char? { without_marks(word).char_list().last() }
+// Two words rhyme in writing if this is the same for both.
+pub spec fn final_letter(word: Str) -> Char? {
+  word.chars.remaining().filter(char => not is_optional_mark(char)).last()
+}
+
+pub fn last_letter(word: Str) -> Char? {
+  claim result == final_letter(word)
+
+  word.char_list().filter(char => not is_optional_mark(char)).last()
+}
 
 // Whether something that's seen `count` times in `total` is a poem's pattern, and not chance.
 pub fn is_pattern(count: Size, total: Size) -> Bool { count >= 2 and count > total / 2 }
 
+pub spec fn is_most(count: Int, total: Int) -> Bool { count >= 2 and 2 * count > total }
+
+pub spec fn count_ending_in(letter: Char, rhyme_words: [Text]) -> Int {
+  rhyme_words.count(word => final_letter(word) == letter)
+}
+
 // Returns the letter that the rhyme words of most of `total` lines end with, if there is one.
 pub fn shared_letter(rhyme_words: [Text], total: Size) -> Char? {
+  claim if result is some(letter) { is_most(count_ending_in(letter, rhyme_words), total) }
+  claim if result is none {
+    every letter: Char { not is_most(count_ending_in(letter, rhyme_words), total) }
+  }
+
   var counts = Map<Char, Int>()
-  for letter in rhyme_words.filter_map(word => last_letter(word)) { counts.increment(letter) }
+  for at, word in rhyme_words {
+    invariant every letter: Char {
+      (counts.get(letter) else 0) == count_ending_in(letter, rhyme_words[..at])
+    }
+
+    if last_letter(word) is some(letter) { counts.increment(letter) }
+  }
+
   for letter, count in counts {
     if is_pattern(count, total) { return letter }
   }

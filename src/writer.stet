@@ -1,6 +1,6 @@
 // Turns a poem's text into its stored form.
 import ./couplets { Couplet, Verse }
-import ./refrain { Occurrence, Start }
+import ./refrain { Occurrence, Refrain, Start }
 import ./stored { Span, Stored }
 import ./variants { Variants }
 import ./words
@@ -41,7 +41,8 @@ pub fn store(text: Str, listed: Variants) -> Stored {
     cuts_are_whole(lines, couplet.second)
   }
 
-  Stored.new(lines, spans_by_line(poem, refrain.find(poem, listed)))
+  found = refrain.find(poem, listed) else return Stored.new(lines, Map())
+  Stored.new(lines, spans_by_line(poem, found.occurrences))
 }
 
 // Whether `span` runs from the word at `start` to the end of the last word.
