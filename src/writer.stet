@@ -1,4 +1,6 @@
 // Turns a poem's text into its stored form.
+part proofs/writer
+
 import ./couplets { Couplet, Verse }
 import ./refrain { Occurrence, Refrain, Start }
 import ./stored { Span, Stored }
@@ -14,6 +16,31 @@ spec fn is_closing_words(line: [u8], start: Int, end: Int) -> Bool {
     and every at in end..line.size { not words.is_letter_at(line, at) }
 }
 
+// Whether the verse is cut from the word at `start`, or is in full if that's none.
+spec fn is_cut_from(file: Stored, verse: Verse, start: Int?) -> Bool {
+  verse.position < file.lines.size and match file.lines[verse.position] {
+    :full(_) => start is none
+    :shortened(short) => start is some(word)
+      and 0 <= word < verse.words.size
+      and short.before.size == verse.words[word].span.start
+  }
+}
+
+// Whether just the lines that follow the pattern are cut, each where the refrain starts.
+spec fn is_cut_by(file: Stored, poem: [Couplet], pattern: Refrain, listed: Variants) -> Bool {
+  (every couplet in poem {
+    opening = refrain.start_in(couplet.first, pattern.phrase, pattern.rhyme, listed)
+    closing = refrain.start_in(couplet.second, pattern.phrase, pattern.rhyme, listed)
+    is_cut_from(file, couplet.second, closing)
+      and is_cut_from(file, couplet.first, if closing is none { none } else { opening })
+  })
+    and every position, line in file.lines {
+      line is :full(_) or any couplet in poem {
+        position == couplet.first.position or position == couplet.second.position
+      }
+    }
+}
+
 pub fn store(text: Str, listed: Variants) -> Stored {
   claim result.lines.size == text.parts('\n').size
   claim every i, line in text.parts('\n') {
@@ -24,6 +51,17 @@ pub fn store(text: Str, listed: Variants) -> Stored {
   claim every i, line in text.parts('\n') {
     if result.lines[i] is :shortened(short) {
       is_closing_words(line, short.before.size, line.size - short.after.size)
+    }
+  }
+
+  // Every cut is a spelling of the one refrain that was found, and all else is kept in full.
+  claim if couplets.find(text.split('\n').list()) returns poem {
+    if refrain.find(poem, listed) returns found {
+      if found is some(pattern) {
+        is_cut_by(result, poem, pattern, listed)
+      } else {
+        result.refrain.is_empty()
+      }
     }
   }
 
@@ -42,7 +80,14 @@ pub fn store(text: Str, listed: Variants) -> Stored {
   }
 
   found = refrain.find(poem, listed) else return Stored.new(lines, Map())
-  Stored.new(lines, spans_by_line(poem, found.occurrences))
+  spans = spans_by_line(poem, found.occurrences)
+  prove every couplet in poem { are_spans_of(couplet, spans, found, listed) } by {
+    prove every at in 0..poem.size { are_spans_of(poem[at], spans, found, listed) } by {
+      spans_follow_pattern(poem, at, spans, found, listed)
+    }
+  }
+
+  Stored.new(lines, spans)
 }
 
 // Whether `span` runs from the word at `start` to the end of the last word.
@@ -63,19 +108,21 @@ spec fn is_at(found: Occurrence, poem: [Couplet], position: Int, span: Span) -> 
   }
 }
 
+// Whether a line has a span just if the refrain was found in it, and just where it was found.
+spec fn are_spans_for(spans: Map<Int, Span>, poem: [Couplet], occurrences: [Occurrence]) -> Bool {
+  (every position, span in spans {
+    any found in occurrences { is_at(found, poem, position, span) }
+  })
+    and every found in occurrences {
+      found.couplet < poem.size
+        and spans.has(poem[found.couplet].second.position)
+        and (found.first is none or spans.has(poem[found.couplet].first.position))
+    }
+}
+
 fn spans_by_line(poem: [Couplet], occurrences: [Occurrence]) -> Map<Int, Span> {
   require occurrences.all(found => found.couplet < poem.size)
-
-  // A line is only cut where the refrain was found.
-  claim every position, span in result {
-    any found in occurrences { is_at(found, poem, position, span) }
-  }
-
-  // Each line in which it was found is cut.
-  claim every found in occurrences {
-    result.has(poem[found.couplet].second.position)
-      and (found.first is none or result.has(poem[found.couplet].first.position))
-  }
+  claim are_spans_for(result, poem, occurrences)
 
   var spans = Map<Int, Span>()
   for found in occurrences {
@@ -91,23 +138,4 @@ fn span_from(start: Start, verse: Verse) -> Span {
   claim is_span_from(result, start, verse)
 
   Span { start: verse.words[start].span.start, end: verse.last_word().span.end }
-}
-
-// Whether a cut from any of the verse's words, but the first, takes whole words.
-spec fn is_cut_whole(lines: [Str], verse: Verse) -> Bool {
-  verse.position < lines.size and every start in 1..verse.words.size {
-    is_closing_words(
-      lines[verse.position],
-      verse.words[start].span.start,
-      verse.words[verse.words.size - 1].span.end,
-    )
-  }
-}
-
-proof fn cuts_are_whole(lines: [Str], verse: Verse) {
-  require verse.is_from(lines)
-  claim is_cut_whole(lines, verse)
-
-  prove words.is_word_of(lines[verse.position], verse.words[0])
-  prove words.is_word_of(lines[verse.position], verse.words[verse.words.size - 1])
 }

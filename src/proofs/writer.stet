@@ -1,0 +1,67 @@
+// The lemmas behind the claims of `store`.
+part of writer
+
+// Whether a cut from any of the verse's words, but the first, takes whole words.
+spec fn is_cut_whole(lines: [Str], verse: Verse) -> Bool {
+  verse.position < lines.size and every start in 1..verse.words.size {
+    is_closing_words(
+      lines[verse.position],
+      verse.words[start].span.start,
+      verse.words[verse.words.size - 1].span.end,
+    )
+  }
+}
+
+proof fn cuts_are_whole(lines: [Str], verse: Verse) {
+  require verse.is_from(lines)
+  claim is_cut_whole(lines, verse)
+
+  prove words.is_word_of(lines[verse.position], verse.words[0])
+  prove words.is_word_of(lines[verse.position], verse.words[verse.words.size - 1])
+}
+
+spec fn has_span_from(spans: Map<Int, Span>, verse: Verse, start: Int?) -> Bool {
+  if spans.get(verse.position) is some(span) {
+    start is some(word) and is_span_from(span, word, verse)
+  } else {
+    start is none
+  }
+}
+
+spec fn are_spans_of(
+  couplet: Couplet,
+  spans: Map<Int, Span>,
+  pattern: Refrain,
+  listed: Variants,
+) -> Bool {
+  opening = refrain.start_in(couplet.first, pattern.phrase, pattern.rhyme, listed)
+  closing = refrain.start_in(couplet.second, pattern.phrase, pattern.rhyme, listed)
+  has_span_from(spans, couplet.second, closing)
+    and has_span_from(spans, couplet.first, if closing is none { none } else { opening })
+}
+
+// No two couplets share a line, so a couplet's spans can only come from its own occurrence.
+proof fn spans_follow_pattern(
+  poem: [Couplet],
+  at: Int,
+  spans: Map<Int, Span>,
+  pattern: Refrain,
+  listed: Variants,
+) {
+  require 0 <= at < poem.size and couplets.are_in_order(poem)
+  require refrain.are_occurrences(pattern.occurrences, poem, pattern.phrase, pattern.rhyme, listed)
+  require are_spans_for(spans, poem, pattern.occurrences)
+  claim are_spans_of(poem[at], spans, pattern, listed)
+
+  prove every other in 0..poem.size {
+    other == at
+      or poem[other].second.position < poem[at].first.position
+      or poem[at].second.position < poem[other].first.position
+  }
+
+  prove has_span_from(
+    spans,
+    poem[at].second,
+    refrain.start_in(poem[at].second, pattern.phrase, pattern.rhyme, listed),
+  )
+}
