@@ -90,6 +90,22 @@ test "the opening couplet shows a refrain whose rhyme is only for the ear" {
   check("so high [tonight] / the sky [tonight] / alone / we lie [tonight]")
 }
 
+test "of two refrains that follow as many words, the one in the opening couplet wins" {
+  check("dil hai / ada kya [hai] / a / hua kya [hai]")
+}
+
+test "if they still tie, the one with a written rhyme wins" {
+  check("high kyun kar [ho] / sky kyonkar [ho] / a / high kyun kar [ho]", "kyun kar = kyonkar")
+}
+
+test "and then the one that closes more couplets" {
+  check("a / wafa [hai] / b / hua kya [hai] / c / dawa kya [hai]")
+}
+
+test "and then the longer one" {
+  check("hua [kyun kar ho] / dawa [kyonkar ho] / a / hua [kyun kar ho]", "kyun kar = kyonkar")
+}
+
 test "a rhyme word that closes most couplets isn't a refrain" {
   check("ye manzil / mera dil / a / tera dil")
   check("ye manzil / mera dil / a / tera dil / b / wo mehfil")
