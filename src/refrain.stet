@@ -126,29 +126,34 @@ pub fn find(poem: [Couplet], listed: Variants) -> Refrain? {
     .max_by(candidate => candidate.evidence)?.refrain
 }
 
+// Some last words of a line, and the number of other couplets that end in them.
+data Ending { bytes: Size, others: Size }
+
 fn candidates(poem: [Couplet], listed: Variants) -> List<Candidate> {
   claim every candidate in result { candidate.refrain.fits(poem, listed) }
 
-  var found = List<Candidate>(), is_shared = Map<Text, Bool>()
+  var found = List<Candidate>(), sharing = Map<Text, Size>()
   for couplet in poem {
     keys = couplet.second.words.map(word => word.key)
-    var unshared_bytes = 0
+    var bytes = 0, in_reach: List<Ending> = [Ending { bytes: 0, others: poem.size - 1 }]
     for start in reverse 1..keys.size {
       phrase = keys[start..]
       name = phrase.join(" ")
-      if not is_shared.has(name) {
+      if not sharing.has(name) {
         pattern = listed.pattern(phrase)
-        sharing = poem.count(other => not pattern.starts_in(other.second.letters).is_empty())
-        is_shared[name] = rhyme.is_pattern(sharing, poem.size)
-        if is_shared[name] and weigh(poem, phrase, listed) is some(candidate) {
+        sharing[name] = poem.count(other => not pattern.starts_in(other.second.letters).is_empty())
+        if rhyme.is_pattern(sharing[name], poem.size)
+            and weigh(poem, phrase, listed) is some(candidate) {
           found.push(candidate)
         }
       }
 
-      // A longer ending can only be shared again if this one stops partway through a listed
-      // spelling.
-      unshared_bytes = if is_shared[name] { 0 } else { unshared_bytes + keys[start].size }
-      if unshared_bytes > listed.longest_spelling { break }
+      // Another couplet can only have a longer ending if it has this one, or a shorter one that's
+      // within reach of a listed spelling. That may be a different one in each couplet.
+      bytes += keys[start].size
+      in_reach.push(Ending { bytes, others: sharing[name] - 1 })
+      in_reach.retain(ending => bytes - ending.bytes <= listed.longest_spelling)
+      if not rhyme.is_pattern(1 + in_reach.sum(ending => ending.others), poem.size) { break }
     }
   }
 

@@ -52,6 +52,13 @@ test "a variant may have several words" {
   check("one / hua [a b] / two / dawa [c d]", "a b = c d")
 }
 
+test "a refrain is found even if its variants overlap, so that no shorter ending is shared" {
+  check(
+    "hua [a b c d e] / dawa [a b c d e] / i / ada [x y e] / j / wafa [a z w] / k / kuch aur",
+    "a b = x\nc d = y\nb c = z\nd e = w",
+  )
+}
+
 test "the rhyme's letters aren't part of the refrain" {
   check("wo aata [hai] / wo jaata [hai] / bezar / wo gaata [hai]")
 }
