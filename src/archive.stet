@@ -1,9 +1,9 @@
 // The folder of stored poems. Every poem goes in through `Archive.add`.
 import glue
 import io
+import ./comparison { loses_refrain_word }
 import ./old_archive { OldArchive }
 import ./stored { Stored }
-import ./words
 
 const extension = ".ghazal.json"
 
@@ -56,30 +56,6 @@ fn Archive.load_same_text(self, name: Str, text: Str) -> Stored? {
   file = io.read_text(@path_of(name)) catch io.Error { reason: :missing, .. } { return none }
   if not reads_as(file, text) { fail Refusal.name_taken }
   Stored.decode(file) catch _ { fail Refusal.name_taken }
-}
-
-// Both are stored forms of the same text.
-fn loses_refrain_word(earlier: Stored, later: Stored) -> Bool {
-  not refrain_word_ends(later).has_all(refrain_word_ends(earlier))
-}
-
-// Where each word that's stored as refrain ends, in bytes from the start of the poem. Line numbers
-// wouldn't do, since the old reader lets a stored line hold a line feed.
-fn refrain_word_ends(poem: Stored) -> Set<Int> {
-  var ends = Set<Int>(), offset = 0
-  for line in poem.lines {
-    match line {
-      :full(text) => offset += text.size + 1
-      :shortened(short) => {
-        spelling = poem.refrain[short.spelling]
-        start = offset + short.before.size
-        for word in words.split(spelling) { ends.add(start + word.span.end) }
-        offset = start + spelling.size + short.after.size + 1
-      }
-    }
-  }
-
-  ends
 }
 
 fn reads_as(file: Str, text: Str) -> Bool {

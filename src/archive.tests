@@ -10,25 +10,6 @@ test "a poem isn't saved if the old reader gives another text" {
   expect io.list_names("out").is_empty()
 }
 
-// Stores a line with the refrain that's in brackets.
-fn from_marked(line: Str) -> Stored {
-  span = Span { start: line.find_or_end('['), end: line.find_or_end(']') - 1 }
-  Stored.new([line.replace("[", "").replace("]", "")], Map.of_pairs([(0, span)]))
-}
-
-fn loses(earlier: Str, later: Str) -> Bool {
-  loses_refrain_word(from_marked(earlier), from_marked(later))
-}
-
-test loses {
-  "dawa [kya hai]", "dawa kya [hai]"       => true
-  "dawa [kya,hai]", "dawa kya,[hai]"       => true
-  "dawa [hai hai]", "dawa hai [hai]"       => true
-  "dawa kya [hai]", "dawa [kya hai]"       => false
-  "dawa [ “kya hai”]", "dawa  “[kya hai]”" => false
-  "दवा [क्या है। (१)]", "दवा [क्या है]। (१)"   => false
-}
-
 test "a refrain is compared by its place in the text, however the file splits that into lines" {
   folder = Archive.open("out")
   file = OldArchive.store("hua hai/ada hai", ["hai"]).replace("/", `\n`)
