@@ -1,7 +1,7 @@
 // The folder of stored poems. Every poem goes in through `Archive.add`.
 import glue
 import io
-import ./comparison { loses_refrain_word }
+import ./comparison
 import ./old_archive { OldArchive }
 import ./stored { Stored }
 
@@ -30,24 +30,48 @@ pub fn Archive.add(self, name: Str, text: Str, poem: Stored, may_replace: Bool) 
     any OldArchive.expand(file) returned expanded { file.bytes == saved and expanded == text }
   }
 
-  // A different text is only replaced on request, and only then can a word leave a refrain.
-  claim before io.save(_, _, _) {
+  // What's saved is this poem, once, under this name.
+  claim io.save.calls.size <= 1
+  claim before io.save(path, saved, _) {
+    path == @path_of(name)
+      and any Stored.encode(given) returned file { given == poem and file.bytes == saved }
+  }
+
+  // Unless it may be replaced, that file was missing, or had this text and no more of a refrain.
+  claim before io.save(path, _, _) {
     may_replace
-      or any Archive.load_same_text(_, its_name, its_text) returned found {
-        its_name == name
-          and its_text == text
-          and if found is some(earlier) { not loses_refrain_word(earlier, poem) }
+      or was_missing(path)
+      or any Stored.decode(file) returned earlier {
+        was_read_as(path, file, text) and comparison.keeps_refrain(earlier, poem)
       }
+  }
+
+  // The outcome is true, and a poem is only kept if some of its refrain would go.
+  claim if succeeds { (result is :saved) == (io.save returned _) }
+  claim if succeeds and result is :kept(earlier) {
+    not may_replace and any offset: Int {
+      comparison.is_refrain_at(earlier, offset) and not comparison.is_refrain_at(poem, offset)
+    }
   }
 
   encoded = poem.encode()
   if not reads_as(encoded, text) { fail Refusal.misread }
   if not may_replace and @load_same_text(name, text) is some(earlier) {
-    if loses_refrain_word(earlier, poem) { return :kept(earlier) }
+    if comparison.loses_refrain_word(earlier, poem) { return :kept(earlier) }
   }
 
   io.save(@path_of(name), encoded)
   :saved
+}
+
+spec fn was_missing(path: Path) -> Bool {
+  any io.read_text(from, _) failed io.Error { reason: :missing, .. } { from == path }
+}
+
+// Whether `file` was read from `path`, and the old reader expanded it to `text`.
+spec fn was_read_as(path: Path, file: Str, text: Str) -> Bool {
+  (any io.read_text(from, _) returned contents { from == path and contents == file })
+    and any OldArchive.expand(given) returned expanded { given == file and expanded == text }
 }
 
 // Returns none if the name is free, and fails if it has another text. A damaged file counts as
@@ -70,7 +94,14 @@ pub fn Archive.names(self) -> List<Text> {
 
 pub fn Archive.load(self, name: Str) -> Stored { Stored.decode(io.read_text(@path_of(name))) }
 
-pub fn Archive.save_index(self, contents: Str) { io.save("{@folder}/refrain-index.csv", contents) }
+pub fn Archive.save_index(self, contents: Str) {
+  // Nothing else can be saved here, around the checks in `add`.
+  claim before io.save(path, saved, _) { path == @index_path() and saved == contents.bytes }
+
+  io.save(@index_path(), contents)
+}
+
+fn Archive.index_path(self) -> Path { "{@folder}/refrain-index.csv" }
 
 fn Archive.path_of(self, name: Str) -> Path {
   file_name = "{name}{extension}"

@@ -9,7 +9,24 @@ import ./variants { Variants }
 import ./writer
 
 // Nothing is saved but the index, and poems that have passed the checks in `Archive.add`.
-claim never uses files except [files.read, Archive.open, Archive.add, Archive.save_index]
+// No file is removed or renamed.
+claim never uses files except [files.read, io.make_folders, io.lock, io.save]
+claim never uses io.save except [Archive.add, Archive.save_index]
+
+// Each poem is what the writer made of a file on the command line, and goes under that file's name,
+// which no other file there has. It may only replace another if --replace was passed.
+claim before Archive.add(_, name, text, poem, may_replace) {
+  any cli.read<Options>(_, _, _, _, _) returned options {
+    may_replace == options.may_replace
+      and have_own_names(options.poems)
+      and (any file in options.poems {
+        name == name_of(file) and any io.read_text(path, _) returned contents {
+          path == file.path() and contents == text
+        }
+      })
+      and any writer.store(given, _) returned made { given == text and made == poem }
+  }
+}
 
 // Stores each POEM in the folder ARCHIVE, with its refrain written once, and indexes the whole
 // folder.
@@ -33,7 +50,11 @@ fn name_of(file: cli.File) -> Text {
   (file_name else file.text()).trim_suffix(".txt")
 }
 
+spec fn have_own_names(files: [cli.File]) -> Bool { files.all_distinct(file => name_of(file)) }
+
 fn repeated_name(files: [cli.File]) -> Text? {
+  claim (result is none) == have_own_names(files)
+
   var seen = Set<Text>()
   for name in files.map(name_of) {
     if not seen.add(name) { return name }

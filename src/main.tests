@@ -1,6 +1,7 @@
 // These tests run the real main, and the real Python, on a simulated machine.
 import server/scenarios {
-  CommandResult, check_all_or_nothing, check_concurrent, read_file, run_command, write_file,
+  CommandResult, check_all_or_nothing, check_concurrent, read_file, read_file_bytes, run_command,
+  write_file,
 }
 import ./old_archive { OldArchive }
 
@@ -71,6 +72,28 @@ test "the index covers earlier runs and the old writer's poems" with scenarios {
     }
 
     expect index_rows() == ["kya hai,a,a", "kya hai,u,old", ",il,b"]
+  })
+}
+
+// The claims take it as given how a file's name becomes a poem's, and how that becomes a path.
+test "poems whose names are nearly alike each get a file and a row of their own" with scenarios {
+  poems: List<(Text, Text)> = [
+    ("A.txt", "A"),
+    ("new/a.txt", "a"),
+    ("a.ghazal.json", "a.ghazal.json"),
+    ("a.md", "a.md"),
+    ("a.txt.txt", "a.txt"),
+    ("refrain-index.csv", "refrain-index.csv"),
+    ("new/غزل.txt", "غزل"),
+  ]
+  with_tool(() => {
+    for (file, name) in poems {
+      write_file(file, "the poem {name}")
+      expect run_command("out {file} --replace").exit_code == 0
+    }
+
+    for (_, name) in poems { expect expanded(name) == "the poem {name}" }
+    expect index_rows() == poems.map(((_, name)) => ",,{name}")
   })
 }
 
@@ -257,6 +280,17 @@ test "a damaged file isn't overwritten" with scenarios {
   })
 }
 
+test "a file that isn't UTF-8 doesn't count as a free name, but can be replaced" with scenarios {
+  with_tool(() => {
+    write_file("out/a.ghazal.json", [0xe9])
+    expect run_command("out a.txt").exit_code == 1
+    expect read_file_bytes("out/a.ghazal.json") is some([0xe9])
+
+    expect run_command("out a.txt --replace").exit_code == 0
+    expect expanded("a") == ghazal
+  })
+}
+
 test "a mistake in the command stores nothing" with scenarios {
   (arguments, message) = each(
     ("new/a.txt --replace", "two poems are both named a"),
@@ -273,6 +307,13 @@ test "a mistake in the command stores nothing" with scenarios {
 test "two runs at once act as if one ran after the other" with scenarios {
   second = each("out b.txt", "out new/a.txt", "out a.txt --variants list")
   with_tool(() => check_concurrent("out a.txt", second))
+}
+
+test "a run without the variants doesn't undo one that has them at the same time" with scenarios {
+  with_tool(() => {
+    _ = store_by_hand("nadan", nadan, [])
+    check_concurrent("out nadan.txt", "out nadan.txt --variants list")
+  })
 }
 
 // The old poem has a refrain and the new one doesn't, so the count that `out` prints tells them
