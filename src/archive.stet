@@ -89,7 +89,38 @@ fn reads_as(file: Str, text: Str) -> Bool {
 
 // The names of the stored poems, in order.
 pub fn Archive.names(self) -> List<Text> {
-  io.list_names(@folder).filter_map(file => copy file.strip_suffix(extension)).sorted()
+  // Each poem's file gives one name, and no other file gives any.
+  claim if succeeds {
+    any io.list_names(listed) returned files {
+      listed == @folder and every name: Text {
+        result.count_of(name) == files.count(file => file == name + extension)
+      }
+    }
+  }
+
+  poem_names(io.list_names(@folder))
+}
+
+fn poem_names(files: [Text]) -> List<Text> {
+  claim every name: Text {
+    result.count_of(name) == files.count(file => file == name + extension)
+  }
+
+  var names = List<Text>()
+  for at, file in files {
+    invariant every name: Text {
+      names.count_of(name) == files[..at].count(done => done == name + extension)
+    }
+
+    prove every name: Text {
+      (file == name + extension) == (file.strip_suffix(extension) == name)
+    }
+
+    if file.strip_suffix(extension) is some(name) { names.push(name) }
+  }
+
+  names.sort()
+  names
 }
 
 pub fn Archive.load(self, name: Str) -> Stored { Stored.decode(io.read_text(@path_of(name))) }

@@ -10,7 +10,11 @@ import ./words
 // `refrain` is in its standard spelling. It and `rhyme_ending` are empty if the poem has none.
 pub data Entry { refrain: Text, rhyme_ending: Text, poem: Text }
 
+pub spec fn names_in(entries: [Entry]) -> [Text] { entries.map(entry => entry.poem) }
+
 pub fn Entry.new(name: Str, poem: Stored, listed: Variants) -> Entry {
+  claim result.poem == name
+
   Entry {
     refrain: listed.standard(words.keys(poem.usual_spelling() else "")),
     rhyme_ending: rhyme.written_ending(rhyme_words(poem)),
@@ -41,6 +45,8 @@ fn sort_key(text: Str) -> List<(Int, Int)> {
 
 // Refrains that differ only in their spacing are all listed as the first of them is.
 fn with_shared_headings(take entries: List<Entry>) -> List<Entry> {
+  claim names_in(result) == names_in(old entries)
+
   var headings = Map<Text, Text>()
   for edit entry in entries {
     entry.refrain = headings.get_or_insert(entry.refrain.replace(" ", ""), entry.refrain)
@@ -49,17 +55,35 @@ fn with_shared_headings(take entries: List<Entry>) -> List<Entry> {
   entries
 }
 
-pub fn to_csv(take entries: List<Entry>) -> Text {
+fn in_order(take entries: List<Entry>) -> List<Entry> {
+  claim is_permutation(names_in(result), names_in(old entries))
+
   var rows = with_shared_headings(entries).map(entry => {
     order = (entry.refrain.is_empty(), sort_key(entry.refrain), sort_key(entry.rhyme_ending))
     (order, entry)
   })
 
   rows.sort_with((a, b) => a.0 < b.0)
+  rows.map(row => row.1)
+}
+
+spec fn has_row(name: Str) -> Bool {
+  any csv.Writer.write_row(_, cells) returned _ { cells is [_, _, poem] and poem == name }
+}
+
+pub fn to_csv(take entries: List<Entry>) -> Text {
+  // Under the heading, there are as many rows as entries, and each poem is in one.
+  claim csv.Writer.write_row.calls.size == 1 + old entries.size
+  claim every name in names_in(old entries) { has_row(name) }
 
   var out = csv.Writer.for_people(',', line_ending: :lf)
   out.write_row(["refrain", "rhyme_ending", "poem"])
-  for (_, entry) in rows {
+  rows = in_order(entries)
+  proof permutation_size(names_in(rows), names_in(old entries))
+  for at, entry in rows {
+    invariant csv.Writer.write_row.calls.size == 1 + at
+    invariant every name in names_in(rows)[..at] { has_row(name) }
+
     out.write_row([entry.refrain, entry.rhyme_ending, entry.poem])
   }
 

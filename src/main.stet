@@ -102,11 +102,25 @@ fn add_poems(folder: Archive, options: Options, listed: Variants) -> Bool {
   is_complete
 }
 
-// Returns whether every stored poem is in the index.
-fn rebuild_index(folder: Archive, listed: Variants) -> Bool {
-  names = folder.names()
+// A poem that can't be loaded is reported and left out.
+fn load_entries(folder: Archive, names: [Text], listed: Variants) -> List<index.Entry> {
+  claim every name: Text {
+    index.names_in(result).count_of(name) <= names.count_of(name)
+  }
+
+  claim result.size <= names.size
+  claim (result.size == names.size) == (Archive.load never failed)
+  claim if result.size == names.size { index.names_in(result) == names }
+
   var entries = List<index.Entry>()
-  for name in names {
+  for at, name in names {
+    invariant every other: Text {
+      index.names_in(entries).count_of(other) <= names[..at].count_of(other)
+    }
+
+    invariant entries.size <= at and (entries.size == at) == (Archive.load never failed)
+    invariant if entries.size == at { index.names_in(entries) == names[..at] }
+
     poem = folder.load(name) catch e {
       Log.line("ghazal: the stored poem {name} is left out of the index: {e}")
       continue
@@ -115,6 +129,26 @@ fn rebuild_index(folder: Archive, listed: Variants) -> Bool {
     entries.push(index.Entry.new(name, poem, listed))
   }
 
+  entries
+}
+
+// Returns whether every stored poem is in the index.
+fn rebuild_index(folder: Archive, listed: Variants) -> Bool {
+  // The index that's saved has no poem twice, and has them all if this returns true.
+  claim if succeeds {
+    any Archive.names(_) returned names {
+      any index.to_csv(entries) returned csv {
+        (any Archive.save_index(_, saved) returned _ { saved == csv })
+          and (every name: Text {
+            index.names_in(entries).count_of(name) <= names.count_of(name)
+          })
+          and result == (index.names_in(entries) == names)
+      }
+    }
+  }
+
+  names = folder.names()
+  entries = load_entries(folder, names, listed)
   folder.save_index(index.to_csv(entries))
   with_refrain = entries.count(entry => not entry.refrain.is_empty())
   Console.print("indexed {entries.size.with_noun("poem", "poems")}, {with_refrain} with a refrain")
