@@ -15,6 +15,12 @@ pub table Refusal | message: LogLine {
   name_taken      | "the archive has another text by this name. Rename this one, or use --replace"
 }
 
+pub data Unexpandable {}
+
+pub Unexpandable is Shown {
+  fn text(self) -> LogLine { "the old reader can't expand it" }
+}
+
 // `kept` has the poem that was there already.
 pub type Outcome = saved | kept(Stored)
 
@@ -123,7 +129,18 @@ fn poem_names(files: [Text]) -> List<Text> {
   names
 }
 
-pub fn Archive.load(self, name: Str) -> Stored { Stored.decode(io.read_text(@path_of(name))) }
+pub fn Archive.load(self, name: Str) -> Stored {
+  file = io.read_text(@path_of(name))
+  poem = Stored.decode(file)
+
+  // `decode` accepts a few things that the old reader doesn't, such as a byte-order mark. Asking
+  // Python is slow, so that's skipped for a file that's just as the writers make it.
+  if file.trim_suffix("\n") != poem.encode().trim_suffix("\n") {
+    _ = OldArchive.expand(file) catch glue.LibraryError(_) { fail Unexpandable {} }
+  }
+
+  poem
+}
 
 pub fn Archive.save_index(self, contents: Str) {
   // Nothing else can be saved here, around the checks in `add`.

@@ -272,6 +272,26 @@ test "a damaged file is reported, and the rest are indexed" with scenarios {
   })
 }
 
+test "a file that the old reader can't expand is reported as damaged" with scenarios {
+  file = OldArchive.store("hua hai", ["hai"])
+  damaged = each("\u{feff}{file}", file.replace(`"spelling": 0`, `"spelling": 0.0`))
+  with_tool(() => {
+    write_file("out/edited.ghazal.json", damaged)
+    expect run_command("out") == CommandResult {
+      exit_code: 1,
+      stdout: "indexed 0 poems, 0 with a refrain\n",
+      stderr: "ghazal: the stored poem edited is left out of the index: the old reader can't expand it\n",
+    }
+  })
+}
+
+test "a file that was only laid out again is still indexed" with scenarios {
+  with_tool(() => {
+    write_file("out/old.ghazal.json", OldArchive.store("hua hai", ["hai"]).replace("\n", "\r\n"))
+    expect run_command("out").exit_code == 0 and index_rows() == ["hai,,old"]
+  })
+}
+
 test "a damaged file isn't overwritten" with scenarios {
   with_tool(() => {
     write_file("out/a.ghazal.json", "half a poem")
