@@ -32,7 +32,7 @@ fn rhyme_words(poem: Stored) -> List<Text> {
     }
   }
 
-  if not poem.refrain.is_empty() { return before_refrain }
+  if poem.shortened_count() > 0 { return before_refrain }
   couplets.find(full_lines).map(couplet => couplet.second.last_word().key)
 }
 

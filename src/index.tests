@@ -19,6 +19,11 @@ test "a poem with no refrain is listed by its rhyme" {
   expect entry_of("") == entry("", "", "a")
 }
 
+test "a spelling that no line uses isn't the poem's refrain" {
+  edited = Stored.decode(`{"format":1,"refrain":["hai"],"lines":["a","habab","b","gulab"]}`)
+  expect Entry.new("a", edited, Variants.empty()) == entry("", "ab", "a")
+}
+
 test "rows are grouped by refrain and then by rhyme, in the order of the Urdu alphabet" {
   entries: List<Entry> = [
     entry("", "از", "a"),

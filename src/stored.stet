@@ -78,14 +78,34 @@ fn find_or_add(edit spellings: List<Text>, take spelling: Text) -> Size {
 
 pub fn Stored.shortened_count(self) -> Size { @lines.count(line => line is :shortened(_)) }
 
+spec fn use_count(lines: [Line], spelling: Int) -> Int {
+  lines.count(line => line is :shortened(short) and short.spelling == spelling)
+}
+
 // The spelling of the refrain that most lines use, or the first stored of those that tie.
 pub fn Stored.usual_spelling(self) -> Text? {
+  // A poem is reported with a refrain just if some line has one.
+  claim (result is none) == every line in @lines { line is :full(_) }
+  claim if result is some(text) {
+    any usual in 0..@refrain.size {
+      text == @refrain[usual]
+        and (every other in 0..usual { use_count(@lines, other) < use_count(@lines, usual) })
+        and every other in usual..@refrain.size {
+          use_count(@lines, other) <= use_count(@lines, usual)
+        }
+    }
+  }
+
   var counts = List.filled(@refrain.size, 0)
-  for line in @lines {
+  for at, line in @lines {
+    invariant counts.size == @refrain.size
+      and every i, count in counts { count == use_count(@lines[..at], i) }
+
     if line is :shortened(short) { counts[short.spelling] += 1 }
   }
 
-  @refrain[try counts.find_max_by(count => count)]
+  usual = try counts.find_max_by(count => count)
+  if counts[usual] > 0 { @refrain[usual] } else { none }
 }
 
 pub fn Stored.encode(self) -> Text { json.pretty(json.encode(self)) + "\n" }
