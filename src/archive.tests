@@ -10,6 +10,15 @@ test "a poem isn't saved if the old reader gives another text" {
   expect io.list_names("out").is_empty()
 }
 
+test "poems are listed in the order of their names, and other files aren't" {
+  folder = Archive.open("out")
+  for file in ["a-2.ghazal.json", "a.ghazal.json", "a.ghazal.json.bak", "refrain-index.csv"] {
+    io.save("out/{file}", "")
+  }
+
+  expect folder.names() == ["a", "a-2"]
+}
+
 test "a refrain is compared by its place in the text, however the file splits that into lines" {
   folder = Archive.open("out")
   file = OldArchive.store("hua hai/ada hai", ["hai"]).replace("/", `\n`)

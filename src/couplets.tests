@@ -13,6 +13,10 @@ test "a title, half a couplet and a signature belong to no couplet" {
   expect pairs("title\n\na\nb\n\nhalf\n\nc\nd\npoet\n") == ["a/b", "c/d"]
 }
 
+test "a poem isn't double-spaced if any two of its lines are together" {
+  expect pairs("title\n\npoet\n\na\nb\n\nplace\n\nyear") == ["a/b"]
+}
+
 test "fewer than two lines make no couplet" { expect pairs(each("", "\n\n", "a")).is_empty() }
 
 test "a verse knows its line, and where its words start" {

@@ -24,6 +24,11 @@ test "a spelling that no line uses isn't the poem's refrain" {
   expect Entry.new("a", edited, Variants.empty()) == entry("", "ab", "a")
 }
 
+test "the file starts with a byte-order mark, and no cell is a formula in a spreadsheet" {
+  expect to_csv([entry("hai", "a", "=1+1")])
+    == "\u{feff}refrain,rhyme_ending,poem\n\"hai\",\"a\",\"'=1+1\"\n"
+}
+
 test "rows are grouped by refrain and then by rhyme, in the order of the Urdu alphabet" {
   entries: List<Entry> = [
     entry("", "از", "a"),

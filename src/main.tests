@@ -40,6 +40,23 @@ test "a poem that can't be read doesn't stop the others" with scenarios {
   })
 }
 
+test "a poem that's refused doesn't stop the others" with scenarios {
+  with_tool(() => {
+    expect run_command("out a.txt").exit_code == 0
+    expect run_command("out new/a.txt b.txt").exit_code == 1
+    expect expanded("a") == ghazal and expanded("b") == plain
+  })
+}
+
+test "a control character in a refrain is stored, but not printed" with scenarios {
+  with_tool(() => {
+    text = "hua h\u{1b}ai\ndawa h\u{1b}ai\nbezar\nmajra h\u{1b}ai"
+    write_file("c.txt", text)
+    expect run_command("out c.txt").stdout.starts_with("c: refrain in 3 lines: h\u{fffd}ai\n")
+    expect expanded("c") == text
+  })
+}
+
 test "a poem can be stored again, but another text needs --replace" with scenarios {
   with_tool(() => {
     total = "indexed 1 poem, 1 with a refrain\n"
@@ -320,6 +337,13 @@ test "a mistake in the command stores nothing" with scenarios {
   with_tool(() => {
     expect run_command("out a.txt {arguments}")
       == CommandResult { exit_code: 2, stderr: "ghazal: {message}\n" }
+    expect expanded("a") is none
+  })
+}
+
+test "a mistyped option stores nothing" with scenarios {
+  with_tool(() => {
+    expect run_command("out a.txt --replase").exit_code == 2
     expect expanded("a") is none
   })
 }

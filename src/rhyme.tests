@@ -2,6 +2,11 @@ test "optional marks aren't letters" {
   expect last_letter("دلِ") == 'ل' and last_letter("میرؔ") == 'ر' and last_letter("दवा") == 'ा'
 }
 
+test "tanwin, shadda and jazm are optional marks too" {
+  mark = each("\u{64b}", "\u{64c}", "\u{64d}", "\u{64e}", "\u{64f}", "\u{651}", "\u{652}")
+  expect last_letter("حد{mark}") == 'د' and without_marks("ح{mark}د") == "حد"
+}
+
 test "a letter is shared only by more than half of the lines" {
   expect shared_letter(["hua", "dil", "dawa"], 3) == 'a'
   expect shared_letter(["hua", "dil", "dawa"], 4) is none
@@ -11,6 +16,7 @@ test "a letter is shared only by more than half of the lines" {
 
 test "the written ending is all that the rhyming words share" {
   expect written_ending(["habab", "sarab", "gulab"]) == "ab"
+  expect written_ending(["sarab", "kharab", "gulab"]) == "ab"
   expect written_ending(["dil", "habab", "sarab"]) == "ab"
   expect written_ending(["دِل", "منزِل", "محفل"]) == "ل"
   expect written_ending(["wafa", "bewafa"]) == "wafa"

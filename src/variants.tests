@@ -13,6 +13,10 @@ test "lines that share a spelling are merged" {
   expect standard_of("a = b\nc = d\ne = d = b\nf = g", "b c d e g") == "a a a a f"
 }
 
+test "a spelling of several words comes before one of its last word" {
+  expect standard_of("kyonkar = kyun kar\nker = kar", "kyun kar ho kar") == "kyonkar ho ker"
+}
+
 test "a line needs two spellings" {
   line = each("kya", "kya, kia", "kya =", "= kia", "kya = ? = kia", "=")
   expect Variants.parse("a = b\n{line}") fails InvalidLine { line_number: 2 }

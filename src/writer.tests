@@ -50,6 +50,7 @@ test "spacing and spelling may differ at once" {
 test "a variant may have several words" {
   check("گفتگو [کیوں کر ہو] / آرزو [کیونکر ہو] / دل / جستجو [کیوں کر ہو]", "کیوں کر = کیونکر")
   check("one / hua [a b] / two / dawa [c d]", "a b = c d")
+  check("one / hua [a b c d] / two / dawa [w x y z]", "a b c d = w x y z")
 }
 
 test "a refrain is found even if its variants overlap, so that no shorter ending is shared" {
@@ -103,6 +104,11 @@ test "of two refrains that follow as many words, the one in the opening couplet 
 
 test "if they still tie, the one with a written rhyme wins" {
   check("high kyun kar [ho] / sky kyonkar [ho] / a / high kyun kar [ho]", "kyun kar = kyonkar")
+  check(
+    "high kyun kar [ho] / sky kyonkar [ho] / a / high kyonkar [ho] / b / sky kyonkar [ho]"
+      + " / c / high kaise ho",
+    "kyun kar = kyonkar = kaise",
+  )
 }
 
 test "and then the one that closes more couplets" {
@@ -117,6 +123,10 @@ test "a rhyme word that closes most couplets isn't a refrain" {
   check("ye manzil / mera dil / a / tera dil")
   check("ye manzil / mera dil / a / tera dil / b / wo mehfil")
   check("a / mera dil / b / tera dil / c / wo mehfil")
+}
+
+test "an optional mark doesn't make one word count as two" {
+  check("میرا دِل ہے / یہ دل ہے / اور / اک دل ہے")
 }
 
 test "a line that happens to rhyme with the refrain doesn't hide it" {
