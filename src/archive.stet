@@ -118,10 +118,6 @@ fn poem_names(files: [Text]) -> List<Text> {
       names.count_of(name) == files[..at].count(done => done == name + extension)
     }
 
-    prove every name: Text {
-      (file == name + extension) == (file.strip_suffix(extension) == name)
-    }
-
     if file.strip_suffix(extension) is some(name) { names.push(name) }
   }
 

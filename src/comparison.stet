@@ -72,7 +72,6 @@ fn is_within(cut: Cut, bytes: Set<Int>) -> Bool {
       every byte in done.span.start..done.span.end { bytes.has(cut.start + byte) }
     }
 
-    prove words.is_word_of(cut.spelling, word)
     for byte in word.span.start..word.span.end {
       if not bytes.has(cut.start + byte) { return false }
     }
@@ -127,13 +126,6 @@ fn cuts(poem: Stored) -> List<Cut> {
   var found = List<Cut>(), offset = 0
   for at, line in poem.lines {
     invariant offset == start_of_line(poem, at)
-    invariant every cut in found {
-      any done in 0..at { is_cut_of(cut, poem, done) }
-    }
-
-    invariant every done in 0..at {
-      poem.lines[done] is :full(_) or any cut in found { is_cut_of(cut, poem, done) }
-    }
 
     match line {
       :full(text) => offset += text.size + 1

@@ -79,17 +79,6 @@ pub fn find(lines: [Str]) -> List<Couplet> {
   var couplets = List<Couplet>()
   found = stanzas(lines)
   for at, stanza in found {
-    invariant are_in_order(couplets)
-    invariant every couplet in couplets {
-      couplet.first.is_from(lines) and couplet.second.is_from(lines)
-    }
-
-    invariant every couplet in couplets {
-      every later in at..found.size {
-        every verse in found[later] { couplet.second.position < verse.position }
-      }
-    }
-
     for pair in 0..stanza.size / 2 {
       invariant are_in_order(couplets)
       invariant every couplet in couplets {

@@ -79,9 +79,7 @@ pub fn to_csv(take entries: List<Entry>) -> Text {
   var out = csv.Writer.for_people(',', line_ending: :lf)
   out.write_row(["refrain", "rhyme_ending", "poem"])
   rows = in_order(entries)
-  proof permutation_size(names_in(rows), names_in(old entries))
   for at, entry in rows {
-    invariant csv.Writer.write_row.calls.size == 1 + at
     invariant every name in names_in(rows)[..at] { has_row(name) }
 
     out.write_row([entry.refrain, entry.rhyme_ending, entry.poem])

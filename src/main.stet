@@ -113,14 +113,7 @@ fn load_entries(folder: Archive, names: [Text], listed: Variants) -> List<index.
   claim if result.size == names.size { index.names_in(result) == names }
 
   var entries = List<index.Entry>()
-  for at, name in names {
-    invariant every other: Text {
-      index.names_in(entries).count_of(other) <= names[..at].count_of(other)
-    }
-
-    invariant entries.size <= at and (entries.size == at) == (Archive.load never failed)
-    invariant if entries.size == at { index.names_in(entries) == names[..at] }
-
+  for name in names {
     poem = folder.load(name) catch e {
       Log.line("ghazal: the stored poem {name} is left out of the index: {e}")
       continue

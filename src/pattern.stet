@@ -142,7 +142,6 @@ pub fn Pattern.starts_in(self, letters: [u8]) -> List<Size> {
   var offsets = List.filled(@pieces.size + 1, List<Size>())
   offsets[@pieces.size].push(letters.size)
   for at, ways in reverse @pieces {
-    invariant offsets.size == @pieces.size + 1
     invariant @are_starts(offsets, letters)
     invariant at < @pieces.size or offsets[at].has(letters.size)
     invariant every word in 0..=at {

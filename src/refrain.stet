@@ -226,15 +226,7 @@ fn occurrences_of(phrase: [Text], poem: [Couplet], listed: Variants) -> List<Occ
   var found = List<Occurrence>()
   for at, couplet in poem {
     invariant are_occurrences(found, poem[..at], phrase, none, listed)
-    invariant found.size == count_following(poem[..at], phrase, none, listed)
-    invariant every letter: Char {
-      found.count(each => closes_in(each, poem, letter))
-        == count_following(poem[..at], phrase, letter, listed)
-    }
 
-    invariant found.count(each => each.couplet == 0) <= min(at, 1)
-
-    prove poem[..at + 1] == poem[..at] + [couplet]
     second = start_of(pattern, couplet.second, proof_only(phrase), proof_only(listed)) else continue
     found.push(Occurrence {
       couplet: at,

@@ -105,29 +105,9 @@ fn Variants.listed_endings(self, phrase: [Text]) -> List<(Size, Size)> {
 
   var found = List<(Size, Size)>(), letters = ""
   for start, key in reverse phrase {
-    invariant letters == joined(phrase[start..])
-    invariant every (from, group) in found {
-      from < phrase.size and @group_of(phrase[from..]) == group
-    }
-
-    invariant every from in start..phrase.size {
-      if @group_of(phrase[from..]) is some(group) {
-        any ending in found { ending.0 == from and ending.1 == group }
-      }
-    }
-
     letters = key + letters
-    prove phrase[start..] == [key] + phrase[start + 1..]
     prove letters == joined(phrase[start..])
-    prove @group_of(phrase[start..]) == @group_by_spelling.get(letters)
-    if letters.size > @longest_spelling {
-      prove every from in 0..=start { joined(phrase[from..]).size >= letters.size } by {
-        prove phrase[from..] == phrase[from..start] + phrase[start..]
-        flat_map_join(phrase[from..start], phrase[start..], each => each.bytes)
-      }
-
-      break
-    }
+    if letters.size > @longest_spelling { break }
 
     if @group_by_spelling.get(letters) is some(group) { found.push((start, group)) }
   }

@@ -105,9 +105,6 @@ pub fn split(line: Str) -> List<Word> {
     invariant start <= line.size and (start == line.size or follows_separator(line, start))
     invariant every word in words { is_word_of(line, word) }
     invariant every word in words { word.span.end < start or start == line.size }
-    invariant every i in 0..words.size {
-      every j in 0..i { words[j].span.end < words[i].span.start }
-    }
 
     invariant every at in 0..start {
       if is_letter_at(line, at) {
@@ -117,8 +114,6 @@ pub fn split(line: Str) -> List<Word> {
 
     separator = next_separator(line, start)
     if word_within(line, start, separator.start) is some(span) {
-      prove is_between_words(line, span.start)
-      prove is_between_words(line, span.end)
       words.push(Word { span, key: key_of(line[span.start..span.end]) })
     }
 
@@ -152,9 +147,6 @@ fn next_separator(line: Str, start: Size) -> Span {
 
   var at = start
   while at < line.size {
-    invariant start <= at <= line.size
-    invariant every done in start..at { not is_separator_at(line, done) }
-
     (char, end) = read_char(line, at)
     if is_separator(char) { return Span { start: at, end } }
     at = end

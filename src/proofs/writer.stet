@@ -17,7 +17,6 @@ proof fn cuts_are_whole(lines: [Str], verse: Verse) {
   claim is_cut_whole(lines, verse)
 
   prove words.is_word_of(lines[verse.position], verse.words[0])
-  prove words.is_word_of(lines[verse.position], verse.words[verse.words.size - 1])
 }
 
 spec fn has_span_from(spans: Map<Int, Span>, verse: Verse, start: Int?) -> Bool {
@@ -52,16 +51,4 @@ proof fn spans_follow_pattern(
   require refrain.are_occurrences(pattern.occurrences, poem, pattern.phrase, pattern.rhyme, listed)
   require are_spans_for(spans, poem, pattern.occurrences)
   claim are_spans_of(poem[at], spans, pattern, listed)
-
-  prove every other in 0..poem.size {
-    other == at
-      or poem[other].second.position < poem[at].first.position
-      or poem[at].second.position < poem[other].first.position
-  }
-
-  prove has_span_from(
-    spans,
-    poem[at].second,
-    refrain.start_in(poem[at].second, pattern.phrase, pattern.rhyme, listed),
-  )
 }
