@@ -23,7 +23,7 @@
 - Variants apply to whole words. Lines of the list that share a spelling are merged.
 - A line with no letters ends a stanza, unless the whole poem is double-spaced. Each stanza is paired from its top, and a line that's left over is kept in full.
 - Spaces, punctuation and verse numbers around a stored refrain's words aren't words, so storing the poem again may move them out of the refrain.
-- A refrain is reported in its most used spelling. A tie goes to the first in the file's list, which for the old writer is the order they were typed in.
+- A refrain is reported in its most used spelling. A tie goes to the first in the file's list, which for the old writer is the order they were typed in. A file in which no line uses a spelling has no refrain.
 - The index shows a poem's most used refrain in the first listed spelling, and groups refrains that then differ only in spacing. Urdu comes first, in the order of its alphabet, and poems with no refrain come last.
 - The index's rhyme ending is the longest one that the rhyming words share, or empty if most don't rhyme. With no refrain, those are the couplets' last words.
 - Two poems with the same name in one run are refused before anything is stored. A file in the archive is damaged if either this program or the old reader can't read it. It's reported, left out of the index, and only overwritten with `--replace`.

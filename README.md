@@ -28,18 +28,22 @@ NOTES.md says exactly what counts as a refrain.
 
 ## What you can rely on
 
-**Proved**
-- Each line of a poem's stored form expands to exactly the line that was supplied, and none is added or lost.
-- No spelling of a refrain is stored twice in a poem.
-- A refrain is only cut from the couplets in which it was found, from the start of a word to the end of the line's last word. Finding those couplets, and splitting a line into words, are only tested.
+**Proved,** with where each proof stops
+- **The text.** Each line of a poem's stored form expands to exactly the line that was supplied, and none is added or lost. No spelling of a refrain is stored twice. Writing that form as JSON is checked on every run.
+- **Whole words.** A refrain never starts or ends inside a word. It has a word before it, and no letter after it. Which characters are letters, and which end a word, is only tested.
+- **One refrain.** Every cut in a poem is a spelling of one phrase, apart from spacing and your variants, and comes after the written rhyme if the poem has one. Each couplet that ends that way is cut, and so is its first line if that does too. Every other line is kept in full. Pairing the lines into couplets, reading your list of variants, and which marks a rhyme ignores are only tested.
+- **No refrain without a sign.** A refrain either follows a written rhyme in most couplets, or is in both lines of the opening one. If none is found, none is stored. Which phrase wins, that one is found when it should be, and the finer rules in NOTES.md against mistaking a rhyme for a refrain are only tested.
+- **What's saved.** A poem is only saved as what the writer made of a file on the command line, under that file's name, which no other file in the run has. Nothing else is saved but the index, and the program removes no file. Turning a file's name into a poem's name, and that into a path, is only tested.
+- **The index** has one row for each poem's file in the folder. A file is only left out if loading it failed. The refrain and the rhyme ending in a row, the order of the rows, and writing them as CSV are only tested.
 
 **Checked on every run,** with a proof that the check can't be skipped
 - The old reader has expanded a file's exact bytes to the supplied text before it's saved.
-- A newly found refrain is in at least two couplets, and in more than half of them.
-- Without `--replace`, the archive is first asked whether it has another text by that name. If it has the same text, the two refrains are compared, and the poem is only saved if no word was found to drop out.
+- A newly found refrain closes at least two couplets, and more than half of them.
+- Without `--replace`, the file that's about to be saved is read first. The save only goes ahead if it was missing, or if it has the same text and every letter of its refrain is still refrain in the new form. That comparison is proved too, and only keeps the stored poem if some of its refrain would go. Reading the options and the stored JSON is only tested. Another program that writes the file between that read and the save isn't noticed.
 
 **Only tested**
-- Which refrain is found, that a poem without one gets none, and which couplets depart from the pattern. These are judged from the writing alone.
-- Reading the poem that's already stored, telling which words would drop out of its refrain, and storing it again if none would.
-- The variants, the index and the Python module.
+- Which refrain is found, and that a poem without one gets none. These are judged from the writing alone. The search is compared with a plain one on generated poems.
+- That a good poem is accepted and indexed, that a damaged file is reported, and the exit codes.
+- That punctuation or a verse number may move out of a stored refrain.
+- The Python module.
 - Two runs at once take turns, and a crash leaves each poem old or new. The index may then be behind until the next run.
