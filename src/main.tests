@@ -302,6 +302,16 @@ test "a file that the old reader can't expand is reported as damaged" with scena
   })
 }
 
+test "a file with half of a surrogate pair is damaged, and doesn't stop the run" with scenarios {
+  file = `{"format": 1, "refrain": [], "lines": ["\ud83d"]}`
+  with_tool(() => {
+    write_file("out/a.ghazal.json", file)
+    run = run_command(each("out b.txt", "out a.txt b.txt"))
+    expect run.exit_code == 1 and run.stderr.contains("a is left out of the index")
+    expect index_rows() == [",il,b"] and read_file("out/a.ghazal.json") == file
+  })
+}
+
 test "a file that was only laid out again is still indexed" with scenarios {
   with_tool(() => {
     write_file("out/old.ghazal.json", OldArchive.store("hua hai", ["hai"]).replace("\n", "\r\n"))
