@@ -40,3 +40,41 @@ test "a refrain isn't lost from a damaged file that the old reader still expands
   expect folder.add("a", "hua hai", poem, may_replace: false) fails Refusal.name_taken
   expect io.read_text("out/a.ghazal.json") == file
 }
+
+// A JSON value. A string is made of escapes, so that it may have any UTF-16 at all.
+type Value = string(List<(u8, u8)>) | number(Int) | fraction(u8) | boolean(Bool) | null | list
+
+fn json_of(value: Value) -> Text {
+  match value {
+    :string(units) => {
+      escapes = units.map(((high, low)) => "\\u{high.hex(2)}{low.hex(2)}")
+      "\"{escapes.join("")}\""
+    }
+    :number(number) => "{number}"
+    :fraction(whole) => "{whole}.0"
+    :boolean(truth) => "{truth}"
+    :null => "null"
+    :list => "[]"
+  }
+}
+
+test "an edited file is either read as the old reader has it, or refused and left" (value: Value) {
+  folder = Archive.open("out")
+  text = "bezar\nhua hai?"
+  for replaced in ["1", `"hai"`, `"bezar"`, `"hua "`, "0", `"?"`] {
+    file = OldArchive.store(text, ["hai"]).replace(replaced, json_of(value))
+    io.save("out/a.ghazal.json", file)
+    loaded: Stored? = some(folder.load("a")) catch _ { none }
+    expanded: Text? = loaded.map(poem => OldArchive.expand(poem.encode()))
+    if expanded is not none { expect expanded == OldArchive.expand(file) }
+
+    poem = Stored.new(["bezar", "hua hai?"], Map())
+    if expanded == text {
+      expect folder.add("a", text, poem, may_replace: false) is :kept(_)
+    } else {
+      expect folder.add("a", text, poem, may_replace: false) fails Refusal.name_taken
+    }
+
+    expect io.read_text("out/a.ghazal.json") == file
+  }
+}
