@@ -1,3 +1,4 @@
+import file_details
 import system { FakeDisk }
 import ./stored { Span }
 
@@ -39,6 +40,15 @@ test "a refrain isn't lost from a damaged file that the old reader still expands
   poem = Stored.new(["hua hai"], Map())
   expect folder.add("a", "hua hai", poem, may_replace: false) fails Refusal.name_taken
   expect io.read_text("out/a.ghazal.json") == file
+}
+
+test "the index isn't written over a poem that its name is linked to" {
+  folder = Archive.open("out")
+  expect folder.add("a", "hua hai", Stored.new(["hua hai"], Map()), may_replace: false) is :saved
+  file_details.make_symlink("a.ghazal.json", "out/refrain-index.csv")
+
+  expect folder.save_index("rows") fails io.Error { reason: :denied, .. }
+  expect reads_as(io.read_text("out/a.ghazal.json"), "hua hai")
 }
 
 // A JSON value. A string is made of escapes, so that it may have any UTF-16 at all.
