@@ -51,6 +51,25 @@ test "the index isn't written over a poem that its name is linked to" {
   expect reads_as(io.read_text("out/a.ghazal.json"), "hua hai")
 }
 
+// The claims compare paths as they're spelled, so they say nothing of links.
+test "no save changes a poem that has another name, however the two are linked" {
+  folder = Archive.open("out")
+  expect folder.add("a", "hua hai", Stored.new(["hua hai"], Map()), may_replace: false) is :saved
+  stored_file = io.read_text("out/a.ghazal.json")
+
+  link: Path = "out/{each("b.ghazal.json", "refrain-index.csv")}"
+  file_details.make_symlink("a.ghazal.json", "out/between")
+  match each("direct", "indirect", "hard") {
+    "direct" => file_details.make_symlink("a.ghazal.json", link)
+    "indirect" => file_details.make_symlink("between", link)
+    else => file_details.make_hard_link("out/a.ghazal.json", link)
+  }
+
+  _ = folder.add("b", "bezar", Stored.new(["bezar"], Map()), may_replace: true) catch io.Error(_) {}
+  folder.save_index("rows") catch _ {}
+  expect io.read_text("out/a.ghazal.json") == stored_file
+}
+
 // A JSON value. A string is made of escapes, so that it may have any UTF-16 at all.
 type Value = string(List<(u8, u8)>) | number(Int) | fraction(u8) | boolean(Bool) | null | list
 
