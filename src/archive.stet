@@ -145,9 +145,9 @@ pub fn Archive.save_index(self, contents: Str) {
   io.save(@index_path(), contents)
 }
 
-fn Archive.index_path(self) -> Path { "{@folder}/refrain-index.csv" }
+fn Archive.index_path(self) -> Path { @path_of_file("refrain-index.csv") }
 
-fn Archive.path_of(self, name: Str) -> Path {
-  file_name = "{name}{extension}"
-  "{@folder}/{file_name}"
-}
+fn Archive.path_of(self, name: Str) -> Path { @path_of_file("{name}{extension}") }
+
+// The name goes in as data, so that a save refuses a link, which might lead to another poem.
+fn Archive.path_of_file(self, file_name: Str) -> Path { "{@folder}/{file_name}" }
