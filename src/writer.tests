@@ -147,6 +147,14 @@ test "a poem with no refrain isn't given one" {
   )
 }
 
+test "a title doesn't put a double-spaced poem out of step" {
+  poem = each(
+    "Mir / habab [ki si hai] / sarab [ki si hai] / kya kahiye / gulab [ki si hai]",
+    "Mir / ye manzil / wo mehfil / wo aata hai / ek sahil / wo jaata hai / mera dil",
+  )
+  check(poem.replace(" / ", "\n\n"))
+}
+
 table Spelling | text: Str {
   plain        | "ho jaye ga"
   wide         | "ho \u{a0}jaye\tga"
