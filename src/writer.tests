@@ -181,6 +181,31 @@ test "a planted refrain is found exactly" (rest: List<(Spelling, Departure?)>, i
   check(poem.join(if is_spaced { "\r\n\r\n" } else { "\n" }), "jaye = jae")
 }
 
+// A couplet's first line is free to end in anything, even in what looks like a refrain.
+table FirstLine | text: Str {
+  aata          | "wo aata hai"
+  jaata         | "wo jaata hai"
+  gaya          | "chala gaya"
+  dil           | "ye dil"
+}
+
+table Gaps   | in_couplet: Str | after_couplet: Str {
+  no_gap     | "\n"            | "\n"
+  stanzas    | "\n"            | "\n\n"
+  double     | "\n\n"          | "\n\n"
+  doubled    | "\r\n\r\n"      | "\r\n\r\n\r\n\r\n"
+  ornamented | "\n\n"          | "\n\n* * *\n\n"
+}
+
+test "a poem is cut in the same places however it's laid out" (rest: List<FirstLine>, gaps: Gaps) {
+  ending = each("a [kya hai]", "il")
+  var poem: List<(Text, Text)> = [("wo k{ending}", "wo m{ending}"), ("bezar", "wo n{ending}")]
+  for at, first in rest { poem.push((first.text, "wo {"b".repeat(at + 1)}{ending}")) }
+
+  verses = poem.map(couplet => "{couplet.0}{gaps.in_couplet}{couplet.1}").join(gaps.after_couplet)
+  check("{each("", "Ghazal\n\n", "Ghazal\n\nMir\n\n")}{verses}{each("", "\n", "\n\nLucknow")}")
+}
+
 // Random text rarely has a refrain, so lines end in a few of these.
 table Fragment | text: Str {
   refrain      | "a kya hai"
