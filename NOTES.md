@@ -22,6 +22,7 @@
 - Spaces, hyphens, zero-width characters, tatweel, punctuation around words, verse numbers and Unicode composition don't affect a match. Case, vowel marks and Arabic forms of Urdu letters do, so list those as variants.
 - Variants apply to whole words. Lines of the list that share a spelling are merged.
 - A line with no letters ends a stanza, unless the whole poem is double-spaced. Each stanza is paired from its top, and a line that's left over is kept in full.
+- A double-spaced poem's first line is a title if more couplets end in one letter without it. If it's a tie, it's a title when the number of lines is odd.
 - Spaces, punctuation and verse numbers around a stored refrain's words aren't words, so storing the poem again may move them out of the refrain.
 - A refrain is reported in its most used spelling. A tie goes to the first in the file's list, which for the old writer is the order they were typed in. A file in which no line uses a spelling has no refrain.
 - The index shows a poem's most used refrain in the first listed spelling, and groups refrains that then differ only in spacing. Urdu comes first, in the order of its alphabet, and poems with no refrain come last.

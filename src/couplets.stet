@@ -1,4 +1,5 @@
 // Pairs a poem's lines into couplets.
+import ./rhyme
 import ./words { Word }
 
 // `position` counts every line of the file, from 0. `letters` is the words' keys with no spaces.
@@ -136,5 +137,28 @@ fn stanzas(lines: [Str]) -> List<List<Verse>> {
 
   if not stanza.is_empty() { found.push(stanza) }
   is_double_spaced = found.all(verses => verses.size == 1)
-  if is_double_spaced { [found.map(verses => verses[0])] } else { found }
+  if not is_double_spaced { return found }
+
+  all = found.map(verses => verses[0])
+  if starts_with_title(all) { [all[1..]] } else { [all] }
+}
+
+// No gap sets off the title of a double-spaced poem, but only the right pairing shows its rhyme or
+// its refrain. If both do as well, a spare line is likelier to be a title than a signature.
+fn starts_with_title(verses: [Verse]) -> Bool {
+  if verses.is_empty() { return false }
+  with_title = most_ending_alike(verses[1..])
+  without_title = most_ending_alike(verses)
+  with_title > without_title or (with_title == without_title and verses.size % 2 == 1)
+}
+
+// The most couplets that end in one letter, if these lines are paired from the top.
+fn most_ending_alike(verses: [Verse]) -> Int {
+  var counts = Map<Char, Int>()
+  for pair in 0..verses.size / 2 {
+    closing = verses[2 * pair + 1].last_word()
+    if rhyme.last_letter(closing.key) is some(letter) { counts.increment(letter) }
+  }
+
+  counts.values().max() else 0
 }

@@ -9,6 +9,12 @@ test "couplets may or may not have a gap between them" {
 
 test "a double-spaced poem has couplets" { expect pairs("a\n\nb\n\nc\n\nd\n") == ["a/b", "c/d"] }
 
+test "a double-spaced poem is paired so that its couplets end alike, or else after a title" {
+  expect pairs("ax\n\nbx\n\nc\n\ndx\n\npoet") == ["ax/bx", "c/dx"]
+  expect pairs("title\n\nax\n\nbx\n\nc\n\ndx\n\npoet") == ["ax/bx", "c/dx"]
+  expect pairs("title\n\na\n\nb\n\nc\n\nd") == ["a/b", "c/d"]
+}
+
 test "a title, half a couplet and a signature belong to no couplet" {
   expect pairs("title\n\na\nb\n\nhalf\n\nc\nd\npoet\n") == ["a/b", "c/d"]
 }
