@@ -1,3 +1,4 @@
+import ./old_archive { OldArchive }
 import ./writer
 
 fn entry(refrain: Str, rhyme_ending: Str, poem: Str) -> Entry {
@@ -12,6 +13,16 @@ fn entry_of(text: Str) -> Entry {
 test "a poem is listed under its refrain's standard spelling" {
   expect entry_of("habab ki  si hay\nsarab ki si hay\nkahiye\ngulab, kisi hai")
     == entry("ki si hai", "ab", "a")
+}
+
+fn entry_by_hand(text: Str, refrain: Str) -> Entry {
+  Entry.new("a", Stored.decode(OldArchive.store(text, [refrain])), Variants.empty())
+}
+
+test "a first line that happens to end in the refrain doesn't change the rhyme ending" {
+  expect entry_of("aata hai\njaata hai\nye kya hai\ngaata hai") == entry("hai", "aata", "a")
+  expect entry_by_hand("raat mein\nkharab mein\ndil mein\njawab mein", "mein")
+    == entry("mein", "ab", "a")
 }
 
 test "a poem with no refrain is listed by its rhyme" {
