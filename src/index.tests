@@ -25,6 +25,23 @@ test "a first line that happens to end in the refrain doesn't change the rhyme e
     == entry("mein", "ab", "a")
 }
 
+table FirstLine | text: Str {
+  free          | "wo bezar"
+  no_rhyme      | "wo dil mein"
+  last_letter   | "wo shab mein"
+  rhyme         | "wo kitaab mein"
+}
+
+test "either writer's poem is listed by the rhyme that closes it" (first_lines: List<FirstLine>) {
+  var text = "wo kharaab mein\nwo jawaab mein\n\nwo bezar\nwo gulaab mein\n"
+  for at, first in first_lines {
+    text.add("\n{first.text}\nwo {"s".repeat(at + 1)}aab mein\n")
+  }
+
+  expect entry_of(text) == entry("mein", "aab", "a")
+  expect entry_by_hand(text, "mein") == entry("mein", "aab", "a")
+}
+
 test "a poem with no refrain is listed by its rhyme" {
   expect entry_of("ساز\nکی آواز\nکاکل\nدور دراز") == entry("", "از", "a")
   expect entry_of("") == entry("", "", "a")
