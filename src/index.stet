@@ -3,7 +3,7 @@
 import csv
 import ./couplets
 import ./rhyme
-import ./stored { Stored }
+import ./stored { Line, Stored }
 import ./variants { Variants }
 import ./words
 
@@ -22,18 +22,27 @@ pub fn Entry.new(name: Str, poem: Stored, listed: Variants) -> Entry {
   }
 }
 
-// The words before the refrain, or the couplets' last words if there's no refrain.
+// The words before the refrain, or the couplets' last words if there's no refrain. First lines
+// after the opening one are left out, since they're free to end in anything.
 fn rhyme_words(poem: Stored) -> List<Text> {
-  var before_refrain = List<Text>(), full_lines = List<Str>()
-  for line in poem.lines {
-    match line {
-      :full(text) => full_lines.push(text)
-      :shortened(short) => before_refrain.extend(words.keys(short.before).last_items(1))
-    }
+  lines = poem.expanded_lines()
+  pairs = couplets.find(lines.map(line => line[..]))
+  if poem.shortened_count() == 0 { return pairs.map(couplet => couplet.second.last_word().key) }
+
+  closing = pairs.filter_map(couplet => word_before_refrain(poem.lines[couplet.second.position]))
+
+  // A hand-entered refrain needn't follow the couplets as they're paired here.
+  if not rhyme.is_pattern(closing.size, pairs.size) {
+    return poem.lines.filter_map(word_before_refrain)
   }
 
-  if poem.shortened_count() > 0 { return before_refrain }
-  couplets.find(full_lines).map(couplet => couplet.second.last_word().key)
+  opening = word_before_refrain(poem.lines[pairs[0].first.position]) else return closing
+  [opening] + closing
+}
+
+fn word_before_refrain(line: Line) -> Text? {
+  :shortened(short) = line else return none
+  words.keys(short.before).last()
 }
 
 // The code points of Urdu's letters aren't in the order of its alphabet.

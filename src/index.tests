@@ -25,6 +25,11 @@ test "a first line that happens to end in the refrain doesn't change the rhyme e
     == entry("mein", "ab", "a")
 }
 
+test "a hand-entered refrain has its rhyme even if the couplets are paired out of step" {
+  expect entry_by_hand("Mir\nkharab mein\njawab mein\nbezar\ngulab mein", "mein")
+    == entry("mein", "ab", "a")
+}
+
 table FirstLine | text: Str {
   free          | "wo bezar"
   no_rhyme      | "wo dil mein"

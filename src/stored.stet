@@ -76,6 +76,13 @@ fn find_or_add(edit spellings: List<Text>, take spelling: Text) -> Size {
   spellings.size - 1
 }
 
+pub fn Stored.expanded_lines(self) -> List<Text> {
+  @lines.map(line => match line {
+    :full(text) => text
+    :shortened(short) => "{short.before}{@refrain[short.spelling]}{short.after}"
+  })
+}
+
 pub fn Stored.shortened_count(self) -> Size { @lines.count(line => line is :shortened(_)) }
 
 spec fn use_count(lines: [Line], spelling: Int) -> Int {
