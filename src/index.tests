@@ -47,6 +47,11 @@ test "either writer's poem is listed by the rhyme that closes it" (first_lines: 
   expect entry_by_hand(text, "mein") == entry("mein", "aab", "a")
 }
 
+test "a refrain is listed with its hyphens" {
+  expect entry_of("hua ai dil-e-nadan\ndawa ai dil-e-nadan\nbezar\nwafa ai dil-e-nadan")
+    == entry("ai dil-e-nadan", "a", "a")
+}
+
 test "a poem with no refrain is listed by its rhyme" {
   expect entry_of("ساز\nکی آواز\nکاکل\nدور دراز") == entry("", "از", "a")
   expect entry_of("") == entry("", "", "a")
