@@ -52,6 +52,33 @@ test "a refrain is listed with its hyphens" {
     == entry("ai dil-e-nadan", "a", "a")
 }
 
+table Joint  | typed: Str | shown: Str {
+  space      | " "        | " "
+  spaces     | " \u{a0}"  | " "
+  hyphen     | "-"        | "-"
+  hard_dash  | "\u{2011}" | "\u{2011}"
+  apostrophe | "'"        | "'"
+  full_stop  | "."        | "."
+  invisible  | "\u{200c}" | ""
+  tatweel    | "\u{640}"  | ""
+}
+
+test "a refrain is listed as the poem or the list writes it" (joints: List<Joint>) {
+  typed = "jaan{joints.map(joint => "{joint.typed}e").join("")}"
+  shown = "jaan{joints.map(joint => "{joint.shown}e").join("")}"
+  (refrain, list) = each((typed, ""), (typed, "{typed} = yaar"), ("yaar", "{typed} = yaar"))
+  listed = Variants.parse(list)
+  poem = writer.store("hua {refrain}\ndawa {refrain}\nbezar\nwafa {refrain}", listed)
+  expect Entry.new("a", poem, listed).refrain == shown
+}
+
+test "refrains that differ only in hyphens and spaces share a heading" {
+  entries = [("jaan-e-man", "a"), ("jaan e man", "b"), ("jaaneman", "c")].map(
+    ((refrain, poem)) => entry(refrain, "a", poem)
+  )
+  expect to_csv(entries).lines()[1..] == ["jaan-e-man,a,a", "jaan-e-man,a,b", "jaan-e-man,a,c"]
+}
+
 test "a poem with no refrain is listed by its rhyme" {
   expect entry_of("ساز\nکی آواز\nکاکل\nدور دراز") == entry("", "از", "a")
   expect entry_of("") == entry("", "", "a")
