@@ -16,7 +16,7 @@ pub fn Entry.new(name: Str, poem: Stored, listed: Variants) -> Entry {
   claim result.poem == name
 
   Entry {
-    refrain: listed.standard(words.keys(poem.usual_spelling() else "")),
+    refrain: listed.standard(words.shown(poem.usual_spelling() else "")),
     rhyme_ending: rhyme.written_ending(rhyme_words(poem)),
     poem: name,
   }
@@ -58,7 +58,7 @@ fn with_shared_headings(take entries: List<Entry>) -> List<Entry> {
 
   var headings = Map<Text, Text>()
   for edit entry in entries {
-    entry.refrain = headings.get_or_insert(entry.refrain.replace(" ", ""), entry.refrain)
+    entry.refrain = headings.get_or_insert(words.keys(entry.refrain).join(""), entry.refrain)
   }
 
   entries

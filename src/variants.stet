@@ -4,7 +4,7 @@ part pattern
 
 import ./words
 
-// `standard` is the first that was listed, with its spaces. `spellings` have none.
+// `standard` is the first that was listed, with its spaces and hyphens. `spellings` have neither.
 type Group { standard: Text, spellings: List<Text> = [] }
 
 pub type Variants {
@@ -38,23 +38,24 @@ pub fn Variants.parse(text: Str) -> Variants {
   var variants = Variants {}
   for at, line in text.lines() {
     (entry, _) = line.cut('#')
-    phrases = entry.split('=').map(words.keys)
+    spellings = entry.split('=').list()
+    phrases = spellings.map(words.keys)
     if phrases is [only] and only.is_empty() { continue }
     if phrases.size < 2 or phrases.any(phrase => phrase.is_empty()) {
       fail InvalidLine { line_number: at + 1 }
     }
 
-    variants.add(phrases)
+    variants.add(phrases, standard: words.shown(spellings[0]).join(" "))
   }
 
   variants
 }
 
 // Lines that share a spelling are merged into the earliest of them.
-fn Variants.add(edit self, phrases: [List<Text>]) {
+fn Variants.add(edit self, phrases: [List<Text>], standard: Str) {
   listed = phrases.map(phrase => phrase.join(""))
   target = listed.filter_map(spelling => @group_by_spelling.get(spelling)).min() else @groups.size
-  if target == @groups.size { @groups.push(Group { standard: phrases[0].join(" ") }) }
+  if target == @groups.size { @groups.push(Group { standard }) }
 
   for spelling in listed {
     invariant target < @groups.size and is_lookup_for(@groups, @group_by_spelling)
@@ -115,8 +116,10 @@ fn Variants.listed_endings(self, phrase: [Text]) -> List<(Size, Size)> {
   found
 }
 
-// Writes a phrase in its standard spelling, with one space between words.
-pub fn Variants.standard(self, phrase: [Text]) -> Text {
+// Writes some words in their standard spelling, with one space between them. One that isn't listed
+// stays as it's given.
+pub fn Variants.standard(self, given: [Text]) -> Text {
+  phrase = given.map(word => words.key_of(word))
   var parts = List<Text>(), end = phrase.size
   while end > 0 {
     if @listed_endings(phrase[..end]).last() is some((start, group)) {
@@ -124,7 +127,7 @@ pub fn Variants.standard(self, phrase: [Text]) -> Text {
       end = start
     } else {
       end -= 1
-      parts.push(phrase[end])
+      parts.push(given[end])
     }
   }
 

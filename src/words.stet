@@ -18,9 +18,9 @@ fn is_decoration(char: Char) -> Bool {
 
 const tatweel: Char = '\u{640}'  // It stretches the stroke between two letters.
 
-fn is_spacing(char: Char) -> Bool {
-  char == tatweel or char is '-' | '\u{2010}' | '\u{2011}' or unicode.is_default_ignorable(char)
-}
+fn is_filler(char: Char) -> Bool { char == tatweel or unicode.is_default_ignorable(char) }
+
+fn is_spacing(char: Char) -> Bool { is_filler(char) or char is '-' | '\u{2010}' | '\u{2011}' }
 
 // The character that starts at this byte, if one does.
 spec fn char_at(line: [u8], at: Int) -> Char? {
@@ -125,6 +125,13 @@ pub fn split(line: Str) -> List<Word> {
 
 pub fn keys(line: Str) -> List<Text> { split(line).map(word => word.key) }
 
+// The words as they're shown to a person. Unlike their keys, these keep their hyphens.
+pub fn shown(line: Str) -> List<Text> {
+  split(line).map(word => {
+    unicode.nfc(unicode.split_where(line[word.span.start..word.span.end], is_filler).join(""))
+  })
+}
+
 // Returns the character that starts at this byte, and where it ends.
 fn read_char(line: Str, at: Size) -> (Char, Size) {
   claim char_at(line, at) == result.0 and at < result.1 <= line.size
@@ -193,7 +200,7 @@ fn word_within(line: Str, start: Size, end: Size) -> Span? {
   if has_letter { word } else { none }
 }
 
-fn key_of(word: Str) -> Text {
+pub fn key_of(word: Str) -> Text {
   claim result == unicode.nfc_spec(without_spacing(word.chars.remaining()))
 
   var key = ""
