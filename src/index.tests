@@ -113,3 +113,15 @@ test "rows are grouped by refrain and then by rhyme, in the order of the Urdu al
     ",از,a",
   ]
 }
+
+// The poems are named by their places in `refrains`. Returns those places in the index's order.
+fn order_of(refrains: [Text]) -> List<Text> {
+  entries = List.filled_by(refrains.size, at => entry(refrains[at], "", "{at}"))
+  in_order(entries).map(row => row.poem)
+}
+
+test "a space, a vowel mark or an Arabic letter doesn't put a refrain out of order" {
+  expect order_of(["نہیں", "نہ ہوا"]) == ["1", "0"]
+  expect order_of(["دیکھ", "دِل"]) == ["1", "0"]
+  expect order_of(["hai", "میں", "\u{643}ر"]) == ["2", "1", "0"]
+}
