@@ -125,3 +125,44 @@ test "a space, a vowel mark or an Arabic letter doesn't put a refrain out of ord
   expect order_of(["دیکھ", "دِل"]) == ["1", "0"]
   expect order_of(["hai", "میں", "\u{643}ر"]) == ["2", "1", "0"]
 }
+
+// Some letters in the order of the alphabet, which isn't that of their code points.
+table Letter | urdu: Str | arabic: Str {
+  alif       | "ا"       | "\u{623}"
+  pe         | "پ"       | "پ"
+  jim        | "ج"       | "ج"
+  kaf        | "ک"       | "\u{643}"
+  nun        | "ن"       | "ن"
+  he         | "ہ"       | "\u{647}"
+  ye         | "ی"       | "\u{64a}"
+  roman      | "a"       | "a"
+}
+
+type Typing = plain | arabic | marked | spaced | hyphenated
+type Typed = List<(Letter, Typing)> where 1 <= it.size <= 4
+
+fn text_of(typed: Typed) -> Text {
+  typed
+    .map(((letter, typing)) => match typing {
+      :plain => "{letter.urdu}"
+      :arabic => "{letter.arabic}"
+      :marked => "{letter.urdu}\u{650}"
+      :spaced => "{letter.urdu} "
+      :hyphenated => "{letter.urdu}-"
+    })
+    .join("")
+}
+
+test "rows are in the order of their letters, however those are typed" (refrains: List<Typed>) {
+  rows = order_of(refrains.map(typed => text_of(typed)))
+  letters = rows.map(poem => {
+    refrains[poem.to_int() else panic("it's a place")].map(((letter, _)) => Int(letter))
+  })
+
+  expect letters.is_sorted()
+}
+
+test "refrains that sort alike are still listed apart" {
+  entries: List<Entry> = [entry("دل", "ا", "a"), entry("دِل", "ب", "b"), entry("دل", "پ", "c")]
+  expect in_order(entries).map(row => row.poem) == ["a", "c", "b"]
+}
