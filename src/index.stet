@@ -48,8 +48,25 @@ fn word_before_refrain(line: Line) -> Text? {
 // The code points of Urdu's letters aren't in the order of its alphabet.
 const urdu_alphabet: List<Char> = "آابپتٹثجچحخدڈذرڑزژسشصضطظعغفقکگلمنںوؤہۂھءئیےۓ".char_list()
 
-fn sort_key(text: Str) -> List<(Int, Int)> {
-  text.chars.map(char => (urdu_alphabet.find(char) else urdu_alphabet.size, Int(char)))
+// The Urdu letter that's sorted in place of one from an Arabic keyboard.
+table urdu_form(letter: Char) -> Char? {
+  '\u{623}' or '\u{625}'              => 'ا'
+  '\u{643}'                           => 'ک'
+  '\u{629}' or '\u{647}' or '\u{6c3}' => 'ہ'
+  '\u{649}' or '\u{64a}'              => 'ی'
+  else                                => none
+}
+
+fn letters_of(text: Str) -> Text { words.keys(text).join("") }
+
+// Letter by letter, since spacing and marks are optional. The text itself only breaks a tie.
+fn sort_key(text: Str) -> (List<(Int, Int)>, Text) {
+  places = rhyme.without_marks(letters_of(text)).chars.map(typed => {
+    letter = urdu_form(typed) else typed
+    (urdu_alphabet.find(letter) else urdu_alphabet.size, Int(letter))
+  })
+
+  (places, text)
 }
 
 // Refrains that differ only in their spacing are all listed as the first of them is.
@@ -58,7 +75,7 @@ fn with_shared_headings(take entries: List<Entry>) -> List<Entry> {
 
   var headings = Map<Text, Text>()
   for edit entry in entries {
-    entry.refrain = headings.get_or_insert(words.keys(entry.refrain).join(""), entry.refrain)
+    entry.refrain = headings.get_or_insert(letters_of(entry.refrain), entry.refrain)
   }
 
   entries
