@@ -129,6 +129,11 @@ test "an optional mark doesn't make one word count as two" {
   check("میرا دِل ہے / یہ دل ہے / اور / اک دل ہے")
 }
 
+test "an ulta pesh or a khari zabar doesn't hide a rhyme" {
+  check("کہ تو\u{657} [کیا ہے] / گفتگو [کیا ہے] / اور / تند خو [کیا ہے]")
+  check("تسلی [نہ ہوا] / معنی [نہ ہوا] / اور / لب عیسی\u{670} [نہ ہوا] / اور / راضی [نہ ہوا]")
+}
+
 test "a line that happens to rhyme with the refrain doesn't hide it" {
   check("koi / hua [hai] / a / dawa [hai] / b / majra [hai]")
 }
