@@ -16,7 +16,7 @@
 - A refrain needs a word before it in each line, and a sign that it isn't chance. Either both lines of the opening couplet have it after different words, or a written rhyme comes before it in most couplets.
 - If only the rhyme shows it, it must follow more different words than the poem has line endings that rhyme with it, counting itself. Otherwise it's taken for a rhyme word that's used again.
 - Of several possible refrains, the one that follows the most different words wins. A tie goes to the one in both lines of the opening couplet, then to one with a written rhyme, then to the one that closes more couplets, then to the longer in bytes, and last to the one that's met first.
-- Words rhyme in writing if they end in the same letter, ignoring Urdu's optional marks. Variants don't apply to this. If a poem has no written rhyme, the refrain alone is its pattern.
+- Words rhyme in writing if they end in the same letter, ignoring Urdu's optional marks, which are all but madda and hamza. Variants don't apply to this. If a poem has no written rhyme, the refrain alone is its pattern.
 - A couplet's first line is only shortened if both of its lines follow the pattern.
 - A word ends at any whitespace, or at sentence punctuation such as ، or ؟. A hyphen, an apostrophe, a Roman full stop or a zero-width character doesn't end one, so a refrain that's joined to its rhyme word stays in full.
 - Spaces, hyphens, zero-width characters, tatweel, punctuation around words, verse numbers and Unicode composition don't affect a match. Case, vowel marks and Arabic forms of Urdu letters do, so list those as variants.

@@ -1,8 +1,13 @@
 // Rhyme as it's written, which is the letters that words end with. Nothing here knows their sound.
 import unicode
 
-// Zer, zabar, pesh and the like are optional in Urdu, as is the sign over a pen name.
-fn is_optional_mark(char: Char) -> Bool { char is '\u{64b}'..='\u{652}' | '\u{610}'..='\u{61a}' }
+// Zer, zabar, pesh and the like are optional in Urdu, as is the sign over a pen name. Madda and
+// hamza are part of their letter.
+fn is_optional_mark(char: Char) -> Bool {
+  char is '\u{610}'..='\u{6ed}'
+    and char is not '\u{653}'..='\u{655}' | '\u{65f}'
+    and unicode.category(char) is :nonspacing_mark
+}
 
 pub fn without_marks(word: Str) -> Text { unicode.split_where(word, is_optional_mark).join("") }
 
