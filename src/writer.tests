@@ -38,6 +38,10 @@ test "a refrain is found despite its spacing" {
   check("hua [{spaced}] / dawa [{spaced}] / bezar / majra [kya hai]")
 }
 
+test "a verse number doesn't hide a refrain, even with no space before it" {
+  check("hua [kya hai] / dawa [kya hai](1) / bezar / majra [kya hai](2)")
+}
+
 test "a variant spelling counts only if it's listed" {
   check("hua [kya hai] / dawa [kya hai] / bezar / majra [kia hai]", "kya = kia")
   check("hua [kya hai] / dawa [kya hai] / bezar / majra kia hai / zaban / muddaa [kya hai]")
