@@ -13,6 +13,19 @@ test "punctuation and verse numbers aren't words" {
   expect written("* * * ـــ").is_empty()
 }
 
+test "a verse number is no part of the last word, however it's written" (number: u16) {
+  digits = each("0123456789", "۰۱۲۳۴۵۶۷۸۹", "٠١٢٣٤٥٦٧٨٩", "०१२३४५६७८९", "⁰¹²³⁴⁵⁶⁷⁸⁹").char_list()
+  numeral = "{number}".bytes.map(digit => "{digits[digit - '0']}").join("")
+  for form in [" N", " (N)", "(N)", "[N]", ".N", "-N-", "۔N", "॥N॥", "”(N.N)", "\u{200f}(N)\r"] {
+    expect written("kya hai{form.replace("N", numeral)}") == ["kya", "hai"]
+  }
+}
+
+test "a digit that's part of a word stays in it, but a raised one doesn't" {
+  word = each("ma3ni", "2jhe", "bar2", "sham-3-e", "1.hasti")
+  expect written("{word}(1)") == [word] and written("{word}²") == [word]
+}
+
 test "a word isn't cut at a mark inside it, or before a vowel sign" {
   word = each("dard-e-dil", "sham'a", "ga.e", "جائے\u{200c}گا", "دلِ", "क्या")
   expect written(word) == [word]
