@@ -13,8 +13,13 @@ fn is_separator(char: Char) -> Bool {
 }
 
 fn is_decoration(char: Char) -> Bool {
-  unicode.is_punctuation_or_symbol(char) or unicode.is_default_ignorable(char)
+  unicode.is_punctuation_or_symbol(char)
+    or unicode.is_default_ignorable(char)
+    or unicode.category(char) is :other_number  // such as a footnote's ²
 }
+
+// No digit is a letter, but the proof that no letter is left out of a word has to see that.
+fn is_digit(char: Char) -> Bool { unicode.is_digit(char) and not unicode.is_letter(char) }
 
 const tatweel: Char = '\u{640}'  // It stretches the stroke between two letters.
 
@@ -36,13 +41,20 @@ spec fn is_wording_at(line: [u8], at: Int) -> Bool {
   char_at(line, at) is some(char) and not is_separator(char) and not is_decoration(char)
 }
 
+// Whether the character at `at` is a digit that's set off by the one at `gap`, as in "hai(1)".
+spec fn is_set_off_digit(line: [u8], gap: Int, at: Int) -> Bool {
+  gap < at
+    and (char_at(line, gap) is some(mark) and is_decoration(mark))
+    and (char_at(line, at) is some(char) and is_digit(char))
+}
+
 // Whether a cut at this byte leaves each word in one piece: any wording before it is parted by a
-// separator from any wording after it.
+// separator from any wording after it, other than a verse number.
 pub spec fn is_between_words(line: [u8], cut: Int) -> Bool {
   every left in 0..cut {
     every right in cut..line.size {
       if is_wording_at(line, left) and is_wording_at(line, right) {
-        any at in left..right { is_separator_at(line, at) }
+        is_set_off_digit(line, cut, right) or any at in left..right { is_separator_at(line, at) }
       }
     }
   }
@@ -162,8 +174,8 @@ fn next_separator(line: Str, start: Size) -> Span {
   Span { start: line.size, end: line.size }
 }
 
-// Returns the word between two separators, without any quotes or brackets around it. What has no
-// letter, such as a verse number, isn't a word.
+// Returns the word between two separators, without any quotes or brackets around it, or a verse
+// number that they set off at its end. What has no letter isn't a word.
 fn word_within(line: Str, start: Size, end: Size) -> Span? {
   proved require start <= end <= line.size and (end == line.size or is_separator_at(line, end))
   proved require every at in start..end { not is_separator_at(line, at) }
@@ -172,7 +184,9 @@ fn word_within(line: Str, start: Size, end: Size) -> Span? {
     start <= word.start < word.end <= end
       and is_wording_at(line, word.start)
       and every at in start..end {
-        if is_wording_at(line, at) { word.start <= at < word.end }
+        if is_wording_at(line, at) {
+          word.start <= at and (at < word.end or is_set_off_digit(line, word.end, at))
+        }
       }
   }
 
@@ -185,11 +199,20 @@ fn word_within(line: Str, start: Size, end: Size) -> Span? {
     }
 
     invariant every done in start..at {
-      if is_wording_at(line, done) { word is some(span) and span.start <= done < span.end }
+      if is_wording_at(line, done) {
+        word is some(span)
+          and span.start <= done
+          and (done < span.end or is_set_off_digit(line, span.end, done))
+      }
+    }
+
+    invariant if word is some(span) and span.end < at {
+      char_at(line, span.end) is some(mark) and is_decoration(mark)
     }
 
     (char, next) = read_char(line, at)
-    if not is_decoration(char) {
+    is_verse_number = is_digit(char) and word is some(span) and span.end < at
+    if not is_decoration(char) and not is_verse_number {
       word = Span { start: word?.start else at, end: next }
       has_letter = has_letter or (unicode.is_letter(char) and not is_spacing(char))
     }
