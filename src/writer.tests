@@ -51,6 +51,10 @@ test "spacing and spelling may differ at once" {
   check("hua [kya hai] / dawa [kiahay] / bezar / majra [kya hay]", "kya = kia\nhai = hay")
 }
 
+test "a refrain is found if only the opening line has its words apart" {
+  check("hua [kya hai] / dawa [kyahai] / bezar / majra [kiahai]", "kya = kia")
+}
+
 test "a variant may have several words" {
   check("گفتگو [کیوں کر ہو] / آرزو [کیونکر ہو] / دل / جستجو [کیوں کر ہو]", "کیوں کر = کیونکر")
   check("one / hua [a b] / two / dawa [c d]", "a b = c d")
