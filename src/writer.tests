@@ -194,6 +194,16 @@ test "a planted refrain is found exactly" (rest: List<(Spelling, Departure?)>, i
   check(poem.join(if is_spaced { "\r\n\r\n" } else { "\n" }), "jaye = jae")
 }
 
+type Spellings = List<Spelling> where 2 <= it.size <= 5
+
+test "a refrain is found whichever rhyming line has its words apart" (others: Spellings) {
+  for place in 0..=others.size {
+    endings = others[..place] + [Spelling.plain] + others[place..]
+    lines = List.filled_by(endings.size, at => "wo {"b".repeat(at + 1)}a [{endings[at].text}]")
+    check("{lines[0]} / {lines[1..].join(" / pehla misra / ")}", "jaye = jae")
+  }
+}
+
 // A couplet's first line is free to end in anything, even in what looks like a refrain.
 table FirstLine | text: Str {
   aata          | "wo aata hai"
