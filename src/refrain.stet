@@ -1,5 +1,5 @@
-// Finds a poem's refrain (radif), which follows its rhyme (qafiya). Each ending of a couplet's
-// second line is tried against the whole poem, and the one with the best evidence wins.
+// Finds a poem's refrain (radif), which follows its rhyme (qafiya). Each ending of a line that
+// should have it is tried against the whole poem, and the one with the best evidence wins.
 import ./couplets { Couplet, Verse }
 import ./rhyme
 import ./variants { Pattern, Variants }
@@ -126,6 +126,11 @@ pub fn find(poem: [Couplet], listed: Variants) -> Refrain? {
     .max_by(candidate => candidate.evidence)?.refrain
 }
 
+// The lines that should rhyme: each couplet's second line, and then the opening line.
+fn rhyme_lines(poem: [Couplet]) -> List<Verse> {
+  poem.map(couplet => couplet.second) + poem.first_items(1).map(couplet => couplet.first)
+}
+
 // Some last words of a line, and the number of other couplets that end in them.
 data Ending { bytes: Size, others: Size }
 
@@ -133,8 +138,9 @@ fn candidates(poem: [Couplet], listed: Variants) -> List<Candidate> {
   claim every candidate in result { candidate.refrain.fits(poem, listed) }
 
   var found = List<Candidate>(), sharing = Map<Text, Size>()
-  for couplet in poem {
-    keys = couplet.second.words.map(word => word.key)
+  for at, verse in rhyme_lines(poem) {
+    keys = verse.words.map(word => word.key)
+    closed_here = if at < poem.size { 1 } else { 0 }  // The opening line closes no couplet.
     var bytes = 0, in_reach: List<Ending> = [Ending { bytes: 0, others: poem.size - 1 }]
     for start in reverse 1..keys.size {
       phrase = keys[start..]
@@ -151,7 +157,7 @@ fn candidates(poem: [Couplet], listed: Variants) -> List<Candidate> {
       // Another couplet can only have a longer ending if it has this one, or a shorter one that's
       // within reach of a listed spelling. That may be a different one in each couplet.
       bytes += keys[start].size
-      in_reach.push(Ending { bytes, others: sharing[name] - 1 })
+      in_reach.push(Ending { bytes, others: sharing[name] - closed_here })
       in_reach.retain(ending => bytes - ending.bytes <= listed.longest_spelling)
       if not rhyme.is_pattern(1 + in_reach.sum(ending => ending.others), poem.size) { break }
     }
@@ -200,8 +206,7 @@ fn weigh(poem: [Couplet], phrase: [Text], listed: Variants) -> Candidate? {
 fn count_end_rhymes(poem: [Couplet], phrase: [Text], listed: Variants) -> Size {
   pattern = listed.pattern(phrase)
   own = phrase[phrase.size - 1]
-  verses = poem.map(couplet => couplet.second) + [poem[0].first]
-  others = verses
+  others = rhyme_lines(poem)
     .filter(verse => pattern.starts_in(verse.letters).is_empty())
     .map(verse => verse.last_word().key)
     .filter(word => rhyme.last_letter(word) == rhyme.last_letter(own))
