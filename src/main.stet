@@ -102,18 +102,29 @@ fn add_poems(folder: Archive, options: Options, listed: Variants) -> Bool {
   is_complete
 }
 
+spec fn failed_to_load(name: Text) -> Bool {
+  any Archive.load(_, tried) failed _ { tried == name }
+}
+
 // A poem that can't be loaded is reported and left out.
 fn load_entries(folder: Archive, names: [Text], listed: Variants) -> List<index.Entry> {
   claim every name: Text {
     index.names_in(result).count_of(name) <= names.count_of(name)
   }
 
+  // One damaged file doesn't take any other poem out of the index.
+  claim every name in names { index.names_in(result).has(name) or failed_to_load(name) }
+
   claim result.size <= names.size
   claim (result.size == names.size) == (Archive.load never failed)
   claim if result.size == names.size { index.names_in(result) == names }
 
   var entries = List<index.Entry>()
-  for name in names {
+  for at, name in names {
+    invariant every done in names[..at] {
+      index.names_in(entries).has(done) or failed_to_load(done)
+    }
+
     poem = folder.load(name) catch e {
       Log.line("ghazal: the stored poem {name} is left out of the index: {e}")
       continue
@@ -127,7 +138,7 @@ fn load_entries(folder: Archive, names: [Text], listed: Variants) -> List<index.
 
 // Returns whether every stored poem is in the index.
 fn rebuild_index(folder: Archive, listed: Variants) -> Bool {
-  // The index that's saved has no poem twice, and has them all if this returns true.
+  // The index that's saved has no poem twice, and only lacks those that failed to load.
   claim if succeeds {
     any Archive.names(_) returned names {
       any index.to_csv(entries) returned csv {
@@ -135,6 +146,7 @@ fn rebuild_index(folder: Archive, listed: Variants) -> Bool {
           and (every name: Text {
             index.names_in(entries).count_of(name) <= names.count_of(name)
           })
+          and (every name in names { index.names_in(entries).has(name) or failed_to_load(name) })
           and result == (index.names_in(entries) == names)
       }
     }
