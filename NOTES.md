@@ -22,7 +22,7 @@
 - Spaces, hyphens, zero-width characters, tatweel, punctuation around words, verse numbers and Unicode composition don't affect a match. Case, vowel marks and Arabic forms of Urdu letters do, so list those as variants. A digit that touches a word's letters, as in `hai2`, is part of the word, unless it's raised, as in `hai²`.
 - Variants apply to whole words. One that's joined to another word of the refrain only matches if the opening line or some couplet's second line has those words apart. Lines of the list that share a spelling are merged.
 - A line with no letters ends a stanza, unless the whole poem is double-spaced. Each stanza is paired from its top, and a line that's left over is kept in full.
-- A double-spaced poem's first line is a title if more couplets end in one letter without it. If it's a tie, it's a title when the number of lines is odd.
+- If a double-spaced poem has an odd number of lines, the first is a title, unless more couplets end in one letter with it than without. If the number is even, it's only a title if every couplet then ends in one letter, and that's more than did before.
 - Spaces, punctuation and verse numbers around a stored refrain's words aren't words, so storing the poem again may move them out of the refrain.
 - A refrain is reported in its most used spelling. A tie goes to the first in the file's list, which for the old writer is the order they were typed in. A file in which no line uses a spelling has no refrain.
 - The index shows a poem's most used refrain in the first listed spelling, without tatweel or invisible characters, and groups refrains that then differ only in spaces or hyphens.

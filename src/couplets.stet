@@ -144,12 +144,17 @@ fn stanzas(lines: [Str]) -> List<List<Verse>> {
 }
 
 // No gap sets off the title of a double-spaced poem, but only the right pairing shows its rhyme or
-// its refrain. If both do as well, a spare line is likelier to be a title than a signature.
+// its refrain.
 fn starts_with_title(verses: [Verse]) -> Bool {
   if verses.is_empty() { return false }
   with_title = most_ending_alike(verses[1..])
   without_title = most_ending_alike(verses)
-  with_title > without_title or (with_title == without_title and verses.size % 2 == 1)
+
+  // One line is spare either way, and it's likelier to be a title than a signature.
+  if verses.size % 2 == 1 { return with_title >= without_title }
+
+  // There would have to be both, so that takes more than first lines that often end alike.
+  with_title > without_title and with_title == verses.size / 2 - 1
 }
 
 // The most couplets that end in one letter, if these lines are paired from the top.

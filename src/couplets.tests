@@ -15,6 +15,11 @@ test "a double-spaced poem is paired so that its couplets end alike, or else aft
   expect pairs("title\n\na\n\nb\n\nc\n\nd") == ["a/b", "c/d"]
 }
 
+test "first lines that mostly end alike don't make a title of an untitled poem's first line" {
+  poem = "a bx cy dx ey fx gy h iy j k l".replace(" ", "\n\n")
+  expect pairs(poem) == ["a/bx", "cy/dx", "ey/fx", "gy/h", "iy/j", "k/l"]
+}
+
 test "a title, half a couplet and a signature belong to no couplet" {
   expect pairs("title\n\na\nb\n\nhalf\n\nc\nd\npoet\n") == ["a/b", "c/d"]
 }
