@@ -1,5 +1,13 @@
 # Notes
 
+## Questions for the owner
+1. **Should an opening couplet without the refrain count against it?** A poem whose couplets end in `mera dil`, `tera dil`, `kis ka dil` and `uska dil` is given the refrain `dil`, even after an opening couplet in `manzil` and `mehfil`. So are two couplets in `mera dil` and `tera dil` alone. That may break rule 3, but refusing them would also miss real refrains whose first couplet departs.
+2. **Should a rhyme for the ear count?** A couplet with تماشہ among rhymes in ا is kept in full, as is a line with हुआ among rhymes like दवा. A list of letters that rhyme would let them be shortened.
+3. **May a refrain be matched where it's typed onto its rhyme word?** `dawakya hai` can't be cut at `kya hai`, by rule 2. If about half the couplets are typed so, the poem is stored and indexed with the refrain `hai` and the rhyme `kya`. Such lines could be counted toward `kya hai`, and still be kept in full.
+4. **Should a doubtful layout be reported?** These can lose a poem its refrain with no warning, and the last two can give it a wrong one: lines that end in a lone CR or U+2028, a title and a poet's name with no blank line between them (which count as the opening couplet), a title with no blank line after it, and a double-spaced poem whose title is guessed wrongly or that lacks a line.
+5. **Should the index match refrains as loosely as a poem does?** With `kya = kia`, a poem that mostly writes `kiahai` isn't listed under `kya hai`, unless you also list `kya hai = kiahai`. And a run without `--variants` splits the index's groups, with no warning. The archive could keep the list.
+6. **Does anything else write to the archive?** A file that another program writes while that poem is being saved is overwritten. That could be made less likely, but only ruled out if the other program took the folder's lock. And a member that was added to a stored file by hand, such as `"poet"`, is dropped when the poem is stored again.
+
 ## Rules that must always hold
 1. My poem expands to exactly the text that I supplied, with its own spellings and spacing.
 2. A refrain is made of whole words, in every line that it's taken from.
@@ -29,3 +37,5 @@
 - In the index, Urdu comes first, letter by letter in the order of its alphabet, whatever its spacing, optional marks or Arabic forms. Other scripts follow in Unicode's order, so capitals come before small letters. Poems with no refrain come last.
 - The index's rhyme ending is the longest one that the rhyming words share, or empty if most don't rhyme. Those come before the refrain in the couplets' second lines and the opening line, or in any line if a hand-entered refrain doesn't close most couplets. With no refrain, they're the couplets' last words.
 - Two poems with the same name in one run are refused before anything is stored. A file in the archive is damaged if either this program or the old reader can't read it. It's reported, left out of the index, and only overwritten with `--replace`.
+- No file in the archive is saved through a symbolic link, and none is read through one that leads out of the folder. The folder itself may be a link.
+- In the index, a cell that a spreadsheet would run as a formula, such as the name `-a`, has a `'` before it.

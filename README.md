@@ -13,7 +13,7 @@ Building needs Python 3.11 and a C compiler. Keep the program beside the folder 
     naghma: no refrain
     indexed 3 poems, 2 with a refrain
 
-- **A poem** is a UTF-8 file, in Urdu, Devanagari or Roman script, with two lines for each couplet. Blank lines between couplets are optional, but a title needs one after it. NAME.txt is stored as NAME.ghazal.json. A different text with that name is refused, unless you pass `--replace`.
+- **A poem** is a UTF-8 file, in Urdu, Devanagari or Roman script, with two lines for each couplet. Blank lines between couplets are optional, but a title needs one after it, as does a poet's name under it. NAME.txt is stored as NAME.ghazal.json. A different text with that name is refused, unless you pass `--replace`.
 - **A poem that you supply again** is left byte for byte if any word would drop out of its stored refrain, in any line. The run prints `NAME: kept the stored refrain in N lines: REFRAIN`, which is no failure. Otherwise, or with `--replace`, whatever is found now is stored. A stored poem doesn't say who chose its refrain, so a hand-entered one can still be lengthened, or found in more lines.
 - **The variants** are lines such as `hai = hay = he`. A spelling may have several words, and `#` starts a comment.
 - **The index,** refrain-index.csv, lists the poems by refrain and written rhyme ending, as in `ki si hai,ab,hasti`. Each run rebuilds it from the whole folder, including the old writer's files, so pass the same variants each time. With no poems, that's all that a run does.
@@ -24,17 +24,17 @@ The old module, legacy/ghazal_store.py, describes the file format. It expands a 
     $ python3 legacy/ghazal_store.py expand tmp/archive/hasti.ghazal.json
     $ python3 legacy/ghazal_store.py store samples/hasti.txt "ki si hai" "ki  si hay"
 
-NOTES.md says exactly what counts as a refrain.
+NOTES.md says exactly what counts as a refrain, and has the open questions.
 
 ## What you can rely on
 
 **Proved,** with where each proof stops
 - **The text.** Each line of a poem's stored form expands to exactly the line that was supplied, and none is added or lost. No spelling of a refrain is stored twice. Writing that form as JSON is checked on every run.
-- **Whole words.** A refrain never starts or ends inside a word. It has a word before it, and no letter after it. Which characters are letters, and which end a word, is only tested.
+- **Whole words.** A refrain never starts or ends inside a word. It has a word before it, and no letter after it. A verse number, as in `hai(1)`, isn't part of a word. Which characters are letters or digits, and which end a word, is only tested.
 - **One refrain.** Every cut in a poem is a spelling of one phrase, apart from spacing and your variants, and comes after the written rhyme if the poem has one. Each couplet that ends that way is cut, and so is its first line if that does too. Every other line is kept in full. Pairing the lines into couplets, reading your list of variants, and which marks a rhyme ignores are only tested.
 - **No refrain without a sign.** A refrain either follows a written rhyme in most couplets, or is in both lines of the opening one. If none is found, none is stored. Which phrase wins, that one is found when it should be, and the finer rules in NOTES.md against mistaking a rhyme for a refrain are only tested.
-- **What's saved.** A poem is only saved as what the writer made of a file on the command line, under that file's name, which no other file in the run has. Nothing else is saved but the index, and the program removes no file. Turning a file's name into a poem's name, and that into a path, is only tested.
-- **The index** has one row for each poem's file in the folder. A file is only left out if loading it failed. The refrain and the rhyme ending in a row, the order of the rows, and writing them as CSV are only tested.
+- **What's saved.** A poem is only saved as what the writer made of a file on the command line, under that file's name, which no other file in the run has. Nothing else is saved but the index, and the program removes no file. Turning a file's name into a poem's name, and that into a path, is only tested, as is that no save follows a link to another poem.
+- **The index** has one row for each poem's file in the folder. A poem is only left out if its own file failed to load. The refrain and the rhyme ending in a row, the order of the rows, and writing them as CSV are only tested.
 
 **Checked on every run,** with a proof that the check can't be skipped
 - The old reader has expanded a file's exact bytes to the supplied text before it's saved.
