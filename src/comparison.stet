@@ -125,6 +125,7 @@ fn cuts(poem: Stored) -> List<Cut> {
 
   var found = List<Cut>(), offset = 0
   for at, line in poem.lines {
+    // This ties the running count to the offsets that the claims speak of.
     invariant offset == start_of_line(poem, at)
 
     match line {

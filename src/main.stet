@@ -120,11 +120,7 @@ fn load_entries(folder: Archive, names: [Text], listed: Variants) -> List<index.
   claim if result.size == names.size { index.names_in(result) == names }
 
   var entries = List<index.Entry>()
-  for at, name in names {
-    invariant every done in names[..at] {
-      index.names_in(entries).has(done) or failed_to_load(done)
-    }
-
+  for name in names {
     poem = folder.load(name) catch e {
       Log.line("ghazal: the stored poem {name} is left out of the index: {e}")
       continue

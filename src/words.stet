@@ -174,8 +174,8 @@ fn next_separator(line: Str, start: Size) -> Span {
   Span { start: line.size, end: line.size }
 }
 
-// Returns the word between two separators, without any quotes or brackets around it, or a verse
-// number that they set off at its end. What has no letter isn't a word.
+// Returns the word between two separators, without any quotes or brackets around it, and without a
+// number that punctuation sets off at its end. What has no letter isn't a word.
 fn word_within(line: Str, start: Size, end: Size) -> Span? {
   proved require start <= end <= line.size and (end == line.size or is_separator_at(line, end))
   proved require every at in start..end { not is_separator_at(line, at) }
