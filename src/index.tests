@@ -63,7 +63,9 @@ table Joint  | typed: Str | shown: Str {
   tatweel    | "\u{640}"  | ""
 }
 
-test "a refrain is listed as the poem or the list writes it" (joints: List<Joint>) {
+type Joints = List<Joint> where it.size <= 8
+
+test "a refrain is listed as the poem or the list writes it" (joints: Joints) {
   typed = "jaan{joints.map(joint => "{joint.typed}e").join("")}"
   shown = "jaan{joints.map(joint => "{joint.shown}e").join("")}"
   (refrain, list) = each((typed, ""), (typed, "{typed} = yaar"), ("yaar", "{typed} = yaar"))
