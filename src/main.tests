@@ -218,6 +218,64 @@ test "a variant lengthens a refrain, and a run without it doesn't undo that" wit
   })
 }
 
+// Only the opening couplet shows that "dil" is a rhyme.
+const dil = """
+  bahut dur hai ab bhi manzil
+  ujad hi gai apni mehfil
+
+  kisi ne na puchha kabhi haal
+  tadapta raha hai mera dil
+
+  zamana badalta raha roz
+  na pighla kabhi bhi tera dil
+
+  ye kaisi sada aa rahi hai
+  ye toota hai ab kis ka dil
+
+  wo jis ne bhulaya tha ham ko
+  bhar aaya hai ab uska dil
+
+  """
+
+const dil_in_urdu = """
+  بہت دور ہے اب بھی منزل
+  اجڑ ہی گئی اپنی محفل
+
+  کسی نے نہ پوچھا کبھی حال
+  تڑپتا رہا ہے مرا دل
+
+  زمانہ بدلتا رہا روز
+  نہ پگھلا کبھی بھی ترا دل
+
+  یہ کیسی صدا آ رہی ہے
+  یہ ٹوٹا ہے اب کس کا دل
+
+  وہ جس نے بھلایا تھا ہم کو
+  بھر آیا ہے پھر اپنا دل
+
+  """
+
+test "a word that the opening couplet rhymes with isn't a refrain" with scenarios {
+  with_tool(() => {
+    write_file("dil.txt", dil)
+    write_file("urdu.txt", dil_in_urdu)
+    expect run_command("out dil.txt urdu.txt") == CommandResult {
+      stdout: "dil: no refrain\nurdu: no refrain\nindexed 2 poems, 0 with a refrain\n",
+    }
+
+    expect index_rows() == [",ل,urdu", ",il,dil"]
+  })
+}
+
+test "a rhyme that's already stored as a refrain stays until --replace" with scenarios {
+  check_kept(dil, ["dil"], "4 lines: dil", "dil,a,one")
+  with_tool(() => {
+    _ = store_by_hand("one", dil, ["dil"])
+    expect run_command("out one.txt --replace")
+      == CommandResult { stdout: "one: no refrain\nindexed 1 poem, 0 with a refrain\n" }
+  })
+}
+
 // What follows the first letters of a line's rhyme word.
 table Ending | text: Str {
   usual      | "a kya hai"

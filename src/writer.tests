@@ -133,6 +133,22 @@ test "a rhyme word that closes most couplets isn't a refrain" {
   check("a / mera dil / b / tera dil / c / wo mehfil")
 }
 
+test "an opening couplet that lacks the refrain needn't show that it's a rhyme" {
+  opening = each(
+    "ab bhi manzil / apni basti",       // Only one line rhymes with it.
+    "tujhe huakyahai / ki dawakyahai",  // It's typed onto the rhyme words.
+    "hua kia hai / dawa kia hai",       // The lines end in the same word.
+  )
+  check(
+    "{opening} / a / majra [kya hai] / b / muddaa [kya hai] / c / dua [kya hai]"
+      + " / d / wafa [kya hai]"
+  )
+}
+
+test "two couplets alone can't show that their last word is a rhyme" {
+  check("a / mera [dil] / b / tera [dil]")
+}
+
 test "an optional mark doesn't make one word count as two" {
   check("میرا دِل ہے / یہ دل ہے / اور / اک دل ہے")
 }
