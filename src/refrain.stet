@@ -108,6 +108,28 @@ spec fn Refrain.fits(self, poem: [Couplet], listed: Variants) -> Bool {
     and is_more_than_chance(poem, @phrase, @rhyme, listed)
 }
 
+// Whether the verse ends in some spelling of `phrase`, even one that's typed onto another word.
+spec fn ends_in(verse: Verse, phrase: [Text], listed: Variants) -> Bool {
+  any offset in 0..=verse.letters.size { listed.spells(phrase, verse.letters, offset, 0) }
+}
+
+spec fn end_alike(one: Verse, other: Verse) -> Bool {
+  rhyme.final_letter(one.last_word().key) == rhyme.final_letter(other.last_word().key)
+}
+
+// Whether the opening couplet lacks the refrain, and yet rhymes with some line that has it.
+spec fn Refrain.rhymes_with_opening(self, poem: [Couplet], listed: Variants) -> Bool {
+  poem.size > 0
+    and not ends_in(poem[0].first, @phrase, listed)
+    and not ends_in(poem[0].second, @phrase, listed)
+    and end_alike(poem[0].first, poem[0].second)
+    and any found in @occurrences {
+      found.couplet < poem.size
+        and (end_alike(poem[0].first, poem[found.couplet].second)
+          or (found.first is not none and end_alike(poem[0].first, poem[found.couplet].first)))
+    }
+}
+
 pub fn find(poem: [Couplet], listed: Variants) -> Refrain? {
   claim if result is some(Refrain { phrase, rhyme: letter, occurrences }) {
     are_occurrences(occurrences, poem, phrase, letter, listed)
@@ -120,6 +142,12 @@ pub fn find(poem: [Couplet], listed: Variants) -> Refrain? {
   }
 
   claim if result is some(found) { is_more_than_chance(poem, found.phrase, found.rhyme, listed) }
+
+  // Two different words of the opening couplet never show that the refrain is only a rhyme.
+  claim if result is some(found) and found.rhymes_with_opening(poem, listed) {
+    plain_form(poem[0].first.last_word().key, listed)
+      == plain_form(poem[0].second.last_word().key, listed)
+  }
 
   candidates(poem, listed)
     .filter(candidate => rhyme.is_pattern(candidate.refrain.occurrences.size, poem.size))
@@ -327,5 +355,8 @@ fn count_words_before(occurrences: [Occurrence], poem: [Couplet], listed: Varian
     }
   }
 
-  Set.of(written.map(word => rhyme.without_marks(listed.standard([word])))).size
+  Set.of(written.map(word => plain_form(word, listed))).size
 }
+
+// Two words are the same if this is, whichever listed spellings and optional marks they have.
+fn plain_form(word: Text, listed: Variants) -> Text { rhyme.without_marks(listed.standard([word])) }

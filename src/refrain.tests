@@ -36,6 +36,15 @@ fn words_before(poem: [Plain], phrase: [Text], letter: Str) -> Int {
   found.size
 }
 
+// Whether the opening couplet lacks `phrase`, and ends in two different words that rhyme with it.
+fn is_shown_as_rhyme(opening: Plain, phrase: [Text]) -> Bool {
+  lines = [opening.first, opening.second]
+  last_words = lines.map(line => same(line[line.size - 1]))
+  not lines.any(line => ends_with(line, phrase))
+    and last_words[0] != last_words[1]
+    and last_words.all(word => last_of(word) == last_of(phrase[phrase.size - 1]))
+}
+
 // Returns how well `phrase` does as the refrain, and where it starts, if it can be one at all.
 fn judge(poem: [Plain], phrase: [Text]) -> (List<Int>, Starts)? {
   letter = ["a", "l", "i"].first_where(last => {
@@ -60,7 +69,7 @@ fn judge(poem: [Plain], phrase: [Text]) -> (List<Int>, Starts)? {
   is_in_opening = words_before(poem[..1], phrase, "") == 2
   has_rhyme = letter != "" and words_before(poem, phrase, letter) >= 2
   closed = starts.count(start => start.1 is not none)
-  if not is_most(closed, poem) { return none }
+  if not is_most(closed, poem) or is_shown_as_rhyme(poem[0], phrase) { return none }
   if not is_in_opening and not (has_rhyme and different > end_rhymes.size) { return none }
   ([different, Int(is_in_opening), Int(has_rhyme), closed, phrase.join("").size], starts)
 }
@@ -96,6 +105,20 @@ test "the refrain is the one that a plain search finds" (seed: u64) {
     })
 
     poem = lines.chunks(2).map(pair => Plain { first: pair[0], second: pair[1] })
+    expect found_starts(poem) == expected_starts(poem)
+  }
+}
+
+// It takes a longer poem for a refrain to outweigh an opening couplet that lacks it.
+test "the searches agree when the opening couplet ends freely" (seed: u64) {
+  var rng = random.new(seed)
+  for _ in 0..10 {
+    ending = draw(edit rng, 2)
+    poem = List.filled_by(5 + rng.below(4), at => {
+      first = draw(edit rng, 3)
+      Plain { first, second: draw(edit rng, 2) + if at == 0 { [] } else { ending } }
+    })
+
     expect found_starts(poem) == expected_starts(poem)
   }
 }

@@ -145,6 +145,46 @@ test "an opening couplet that lacks the refrain needn't show that it's a rhyme" 
   )
 }
 
+// How a line of the opening couplet ends, where later couplets end in "dil". `word` is the same for
+// two ways to write one word.
+table Opening    | text: Str       | word: Str | is_rhyme: Bool {
+  manzil         | "manzil"        | "manzil"  | true
+  marked         | "manzil\u{650}" | "manzil"  | true
+  variant        | "manzel"        | "manzil"  | true
+  mehfil         | "mehfil"        | "mehfil"  | true
+  numbered       | "sahil(1)"      | "sahil"   | true
+  no_rhyme       | "basti"         | "basti"   | false
+  joined         | "sang-dil"      | "dil"     | false
+  joined_variant | "sangdel"       | "dil"     | false
+}
+
+table Heart | text: Str | is_rhyme: Bool {
+  dil       | "dil"     | true
+  del       | "del"     | true
+  jigar     | "jigar"   | false
+}
+
+type Hearts = List<Heart> where 4 <= it.size <= 7
+
+test "a word is a refrain unless the opening couplet shows that it's a rhyme" (
+  first: Opening,
+  second: Opening,
+  hearts: Hearts,
+) {
+  is_only_rhyme = first.is_rhyme
+    and second.is_rhyme
+    and first.word != second.word
+    and hearts.any(heart => heart.is_rhyme)
+
+  var poem = "ye {first.text} / wo {second.text}"
+  for at, heart in hearts {
+    ending = if is_only_rhyme { "{heart.text}" } else { "[{heart.text}]" }
+    poem.add(" / pehla misra / wo {"b".repeat(at + 1)}a {ending}")
+  }
+
+  check(poem, "manzil = manzel\ndil = del = jigar")
+}
+
 test "two couplets alone can't show that their last word is a rhyme" {
   check("a / mera [dil] / b / tera [dil]")
 }
