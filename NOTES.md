@@ -1,12 +1,11 @@
 # Notes
 
 ## Questions for the owner
-1. **Should an opening couplet without the refrain count against it?** A poem whose couplets end in `mera dil`, `tera dil`, `kis ka dil` and `uska dil` is given the refrain `dil`, even after an opening couplet in `manzil` and `mehfil`. So are two couplets in `mera dil` and `tera dil` alone. That may break rule 3, but refusing them would also miss real refrains whose first couplet departs.
-2. **Should a rhyme for the ear count?** A couplet with تماشہ among rhymes in ا is kept in full, as is a line with हुआ among rhymes like दवा. A list of letters that rhyme would let them be shortened.
-3. **May a refrain be matched where it's typed onto its rhyme word?** `dawakya hai` can't be cut at `kya hai`, by rule 2. If about half the couplets are typed so, the poem is stored and indexed with the refrain `hai` and the rhyme `kya`. Such lines could be counted toward `kya hai`, and still be kept in full.
-4. **Should a doubtful layout be reported?** These can lose a poem its refrain with no warning, and the last two can give it a wrong one: lines that end in a lone CR or U+2028, a title and a poet's name with no blank line between them (which count as the opening couplet), a title with no blank line after it, and a double-spaced poem whose title is guessed wrongly or that lacks a line.
-5. **Should the index match refrains as loosely as a poem does?** With `kya = kia`, a poem that mostly writes `kiahai` isn't listed under `kya hai`, unless you also list `kya hai = kiahai`. And a run without `--variants` splits the index's groups, with no warning. The archive could keep the list.
-6. **Does anything else write to the archive?** A file that another program writes while that poem is being saved is overwritten. That could be made less likely, but only ruled out if the other program took the folder's lock. And a member that was added to a stored file by hand, such as `"poet"`, is dropped when the poem is stored again.
+1. **Should a rhyme for the ear count?** A couplet with تماشہ among rhymes in ا is kept in full, as is a line with हुआ among rhymes like दवा. A list of letters that rhyme would let them be shortened.
+2. **May a refrain be matched where it's typed onto its rhyme word?** `dawakya hai` can't be cut at `kya hai`, by rule 2. If about half the couplets are typed so, the poem is stored and indexed with the refrain `hai` and the rhyme `kya`. Such lines could be counted toward `kya hai`, and still be kept in full.
+3. **Should a doubtful layout be reported?** These can lose a poem its refrain with no warning, and the last two can give it a wrong one: lines that end in a lone CR or U+2028, a title and a poet's name with no blank line between them (which count as the opening couplet), a title with no blank line after it, and a double-spaced poem whose title is guessed wrongly or that lacks a line.
+4. **Should the index match refrains as loosely as a poem does?** With `kya = kia`, a poem that mostly writes `kiahai` isn't listed under `kya hai`, unless you also list `kya hai = kiahai`. And a run without `--variants` splits the index's groups, with no warning. The archive could keep the list.
+5. **Does anything else write to the archive?** A file that another program writes while that poem is being saved is overwritten. That could be made less likely, but only ruled out if the other program took the folder's lock. And a member that was added to a stored file by hand, such as `"poet"`, is dropped when the poem is stored again.
 
 ## Rules that must always hold
 1. My poem expands to exactly the text that I supplied, with its own spellings and spacing.
@@ -17,12 +16,15 @@
 6. No poem is saved until the old reader has expanded its file to the supplied text.
 7. A poem in the archive is never lost, unless I ask for it to be replaced.
 8. Unless I pass `--replace`, no run takes a word out of a stored refrain, in any line.
+9. A word that the opening couplet shows to be only a rhyme is never newly stored as a refrain.
 
 ## Other rules
 - A refrain is only found if it closes at least two couplets, and more than half of them.
 - A couplet that has the refrain but not the written rhyme departs from the pattern. That includes a rhyme for the ear alone, such as ہ among words in ا.
 - A refrain needs a word before it in each line, and a sign that it isn't chance. Either both lines of the opening couplet have it after different words, or a written rhyme comes before it in most couplets.
 - If only the rhyme shows it, it must follow more different words than the poem has line endings that rhyme with it, counting itself. Otherwise it's taken for a rhyme word that's used again.
+- A phrase is only a rhyme, however many couplets it closes, if the opening couplet's lines end in two different words that both rhyme with its last word, and neither line ends in it, in any listed spelling, even typed onto the word before. If the poem spells the phrase in several ways, it's enough that one of those rhymes.
+- Two words that differ only in listed variants or optional marks count as one word, both before a refrain and at the ends of the opening couplet.
 - Of several possible refrains, the one that follows the most different words wins. A tie goes to the one in both lines of the opening couplet, then to one with a written rhyme, then to the one that closes more couplets, then to the longer in bytes, and last to the one that's met first.
 - Words rhyme in writing if they end in the same letter, ignoring Urdu's optional marks, which are all but madda and hamza. Variants don't apply to this. If a poem has no written rhyme, the refrain alone is its pattern.
 - A couplet's first line is only shortened if both of its lines follow the pattern.

@@ -145,14 +145,56 @@ pub fn find(poem: [Couplet], listed: Variants) -> Refrain? {
 
   // Two different words of the opening couplet never show that the refrain is only a rhyme.
   claim if result is some(found) and found.rhymes_with_opening(poem, listed) {
-    plain_form(poem[0].first.last_word().key, listed)
-      == plain_form(poem[0].second.last_word().key, listed)
+    not opens_in_two_words(poem, listed)
   }
 
   candidates(poem, listed)
     .filter(candidate => rhyme.is_pattern(candidate.refrain.occurrences.size, poem.size))
+    .filter(candidate => not is_only_rhyme(candidate.refrain, poem, listed))
     .max_by(candidate => candidate.evidence)?.refrain
 }
+
+// An opening couplet in "manzil" and "mehfil" shows that "dil" is only a rhyme, however many
+// couplets end in it.
+fn is_only_rhyme(refrain: Refrain, poem: [Couplet], listed: Variants) -> Bool {
+  claim result == (refrain.rhymes_with_opening(poem, listed) and opens_in_two_words(poem, listed))
+
+  Couplet { first, second } = poem[0]
+  letter = end_letter(first)
+
+  // Listed spellings may end in different letters, so each line that has the refrain is looked at.
+  is_rhymed = end_letter(second) == letter and refrain.occurrences.any(found => {
+    couplet = poem[found.couplet]
+    end_letter(couplet.second) == letter
+      or (found.first is not none and end_letter(couplet.first) == letter)
+  })
+
+  is_rhymed
+    and not has_ending(first, refrain.phrase, listed)
+    and not has_ending(second, refrain.phrase, listed)
+    and opens_in_two_words(poem, listed)
+}
+
+fn has_ending(verse: Verse, phrase: [Text], listed: Variants) -> Bool {
+  claim result == ends_in(verse, phrase, listed)
+
+  pattern = listed.pattern(phrase)
+  starts = pattern.starts_in(verse.letters)
+  prove every offset in 0..=verse.letters.size {
+    starts.has(offset) == listed.spells(phrase, verse.letters, offset, 0)
+  }
+
+  prove if not starts.is_empty() { listed.spells(phrase, verse.letters, starts[0], 0) }
+
+  not starts.is_empty()
+}
+
+fn opens_in_two_words(poem: [Couplet], listed: Variants) -> Bool {
+  Couplet { first, second } = poem[0]
+  plain_form(first.last_word().key, listed) != plain_form(second.last_word().key, listed)
+}
+
+fn end_letter(verse: Verse) -> Char? { rhyme.last_letter(verse.last_word().key) }
 
 // The lines that should rhyme: each couplet's second line, and then the opening line.
 fn rhyme_lines(poem: [Couplet]) -> List<Verse> {
