@@ -338,6 +338,37 @@ test "a poem is stored again unless a word would leave its refrain" (endings: En
   })
 }
 
+const hasti = "{lone_couplet}\n{later_couplet}"
+
+test "a file with added fields is kept and indexed as it is, until --replace" with scenarios {
+  with_tool(() => {
+    shortened = OldArchive.store(hasti, ["ki si hai"])
+    files: List<(Text, Text)> = [
+      ("poet", shortened.replace("\n}", `, "poet": "Mir"}`)),
+      ("note", shortened.replace(`habab ",`, `habab ", "note": "matla",`)),
+      ("plain", OldArchive.store(hasti, []).replace("\n}", `, "source": null}`)),
+    ]
+    for (name, file) in files {
+      write_file("{name}.txt", hasti)
+      write_file("out/{name}.ghazal.json", file)
+    }
+
+    kept = "kept the stored file, which has added fields"
+    expect run_command("out poet.txt note.txt plain.txt") == CommandResult {
+      stdout: "poet: {kept}\nnote: {kept}\nplain: {kept}\nindexed 3 poems, 2 with a refrain\n",
+    }
+
+    for (name, file) in files { expect read_file("out/{name}.ghazal.json") == file }
+
+    fresh = "plain: refrain in 3 lines: ki si hai"
+    total = "indexed 3 poems, 3 with a refrain\n"
+    expect run_command("out plain.txt --replace") == CommandResult { stdout: "{fresh}\n{total}" }
+    expect read_file("out/plain.ghazal.json") == "{shortened}\n"
+    expect run_command("out plain.txt poet.txt")
+      == CommandResult { stdout: "{fresh}\npoet: {kept}\n{total}" }
+  })
+}
+
 test "a damaged file is reported, and the rest are indexed" with scenarios {
   with_tool(() => {
     write_file("out/torn.ghazal.json", "half a poem")
