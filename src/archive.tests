@@ -107,3 +107,56 @@ test "an edited file is either read as the old reader has it, or refused and lef
     expect io.read_text("out/a.ghazal.json") == file
   }
 }
+
+// Where a field can be added: just before `at`. `others` are names that only belong elsewhere.
+table Place  | at: Str            | others: Str {
+  top        | `"format"`         | "before spelling after"
+  below_list | `"lines"`          | "Lines line"
+  first_line | `"before": "hua "` | "format refrain lines"
+  last_line  | `"after": "?"`     | "full shortened"
+}
+
+test "a file with any added field is only saved over if it may be replaced" (
+  place: Place,
+  name: List<(u8, u8)>,
+  value: Value,
+  depth: u8,
+) {
+  folder = Archive.open("out")
+  text = "hua hai\ndawa hai?"
+  nested = "{`{"a": 0, "a": [`.repeat(depth)}{json_of(value)}{"]}".repeat(depth)}"
+  stored_file = OldArchive.store(text, ["hai"])
+
+  // What's found now may have all of the stored refrain, or none.
+  poem = if each(true, false) { Stored.decode(stored_file) } else { Stored.new([text], Map()) }
+  for key in [json_of(:string(name))] + place.others.words().map(word => "\"{word}\"") {
+    file = stored_file.replace(place.at, "{key}: {json_of(value)}, {key}: {nested}, {place.at}")
+    io.save("out/a.ghazal.json", file)
+    expect folder.add("a", text, poem, may_replace: false) is not :saved
+    expect folder.add(
+      "a",
+      "bezar",
+      Stored.new(["bezar"], Map()),
+      may_replace: false,
+    ) fails Refusal.name_taken
+    expect io.read_text("out/a.ghazal.json") == file
+    expect folder.load("a") == Stored.decode(stored_file)
+
+    expect folder.add("a", text, poem, may_replace: true) is :saved
+    expect io.read_text("out/a.ghazal.json") == poem.encode()
+  }
+}
+
+test "a file that only writes the format's own fields another way can be stored again" {
+  folder = Archive.open("out")
+  text = `{"poet": "Mir"} hai`
+  stored_file = OldArchive.store(text, ["hai"])
+  (usual, other) = each(
+    ("\n", "\r\n\t"),
+    (`"format": 1`, `"format": 1.0`),
+    (`"lines"`, `"\u006cines"`),
+    (`"after"`, `"\u0061fter"`),
+  )
+  io.save("out/a.ghazal.json", stored_file.replace(usual, other))
+  expect folder.add("a", text, Stored.decode(stored_file), may_replace: false) is :saved
+}
