@@ -5,7 +5,6 @@
 2. **May a refrain be matched where it's typed onto its rhyme word?** `dawakya hai` can't be cut at `kya hai`, by rule 2. If about half the couplets are typed so, the poem is stored and indexed with the refrain `hai` and the rhyme `kya`. Such lines could be counted toward `kya hai`, and still be kept in full.
 3. **Should a doubtful layout be reported?** These can lose a poem its refrain with no warning, and the last two can give it a wrong one: lines that end in a lone CR or U+2028, a title and a poet's name with no blank line between them (which count as the opening couplet), a title with no blank line after it, and a double-spaced poem whose title is guessed wrongly or that lacks a line.
 4. **Should the index match refrains as loosely as a poem does?** With `kya = kia`, a poem that mostly writes `kiahai` isn't listed under `kya hai`, unless you also list `kya hai = kiahai`. And a run without `--variants` splits the index's groups, with no warning. The archive could keep the list.
-5. **Does anything else write to the archive?** A file that another program writes while that poem is being saved is overwritten. That could be made less likely, but only ruled out if the other program took the folder's lock. And a member that was added to a stored file by hand, such as `"poet"`, is dropped when the poem is stored again.
 
 ## Rules that must always hold
 1. My poem expands to exactly the text that I supplied, with its own spellings and spacing.
@@ -17,6 +16,7 @@
 7. A poem in the archive is never lost, unless I ask for it to be replaced.
 8. Unless I pass `--replace`, no run takes a word out of a stored refrain, in any line.
 9. A word that the opening couplet shows to be only a rhyme is never newly stored as a refrain.
+10. Unless I pass `--replace`, no run removes or changes a field that I added to a stored file.
 
 ## Other rules
 - A refrain is only found if it closes at least two couplets, and more than half of them.
@@ -38,6 +38,6 @@
 - The index shows a poem's most used refrain in the first listed spelling, without tatweel or invisible characters, and groups refrains that then differ only in spaces or hyphens.
 - In the index, Urdu comes first, letter by letter in the order of its alphabet, whatever its spacing, optional marks or Arabic forms. Other scripts follow in Unicode's order, so capitals come before small letters. Poems with no refrain come last.
 - The index's rhyme ending is the longest one that the rhyming words share, or empty if most don't rhyme. Those come before the refrain in the couplets' second lines and the opening line, or in any line if a hand-entered refrain doesn't close most couplets. With no refrain, they're the couplets' last words.
-- Two poems with the same name in one run are refused before anything is stored. A file in the archive is damaged if either this program or the old reader can't read it. It's reported, left out of the index, and only overwritten with `--replace`.
+- Two poems with the same name in one run are refused before anything is stored. A file in the archive is damaged if either this program or the old reader can't read it. It's reported, left out of the index, and only overwritten with `--replace`. That includes a file that isn't JSON, such as one with `NaN` in an added field, and one that repeats a field of the format.
 - No file in the archive is saved through a symbolic link, and none is read through one that leads out of the folder. The folder itself may be a link.
 - In the index, a cell that a spreadsheet would run as a formula, such as the name `-a`, has a `'` before it.

@@ -15,6 +15,7 @@ Building needs Python 3.11 and a C compiler. Keep the program beside the folder 
 
 - **A poem** is a UTF-8 file, in Urdu, Devanagari or Roman script, with two lines for each couplet. Blank lines between couplets are optional, but a title needs one after it, as does a poet's name under it. NAME.txt is stored as NAME.ghazal.json. A different text with that name is refused, unless you pass `--replace`.
 - **A poem that you supply again** is left byte for byte if any word would drop out of its stored refrain, in any line. The run prints `NAME: kept the stored refrain in N lines: REFRAIN`, which is no failure. Otherwise, or with `--replace`, whatever is found now is stored. A stored poem doesn't say who chose its refrain, so a hand-entered one can still be lengthened, or found in more lines.
+- **A field that you add** to a stored file, such as `"poet"` at the top or `"note"` in a line, makes a run leave that file byte for byte. If you supply the poem again, the run prints `NAME: kept the stored file, which has added fields`, which is no failure, and indexes it as it's stored. `--replace` stores it afresh, without those fields.
 - **The variants** are lines such as `hai = hay = he`. A spelling may have several words, and `#` starts a comment.
 - **The index,** refrain-index.csv, lists the poems by refrain and written rhyme ending, as in `ki si hai,ab,hasti`. Each run rebuilds it from the whole folder, including the old writer's files, so pass the same variants each time. With no poems, that's all that a run does.
 - **The exit code** is 1 if some poem couldn't be stored or indexed, though the others were, and 2 if the run couldn't start.
@@ -40,7 +41,7 @@ NOTES.md says exactly what counts as a refrain, and has the open questions.
 **Checked on every run,** with a proof that the check can't be skipped
 - The old reader has expanded a file's exact bytes to the supplied text before it's saved.
 - A newly found refrain closes at least two couplets, and more than half of them.
-- Without `--replace`, the file that's about to be saved is read first. The save only goes ahead if it was missing, or if it has the same text and every letter of its refrain is still refrain in the new form. That comparison is proved too, and only keeps the stored poem if some of its refrain would go. Reading the options and the stored JSON is only tested. Another program that writes the file between that read and the save isn't noticed.
+- Without `--replace`, the file that's about to be saved is read first. The save only goes ahead if it was missing, or if it has the same text, no added field was found in it, and every letter of its refrain is still refrain in the new form. That comparison is proved too, and only keeps the stored poem if some of its refrain would go. Reading the options and the stored JSON is only tested, and that includes finding added fields. Another program that writes the file between that read and the save isn't noticed.
 
 **Only tested**
 - Which refrain is found, and that a poem without one gets none. These are judged from the writing alone. The search is compared with a plain one on generated poems.

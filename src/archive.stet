@@ -21,15 +21,15 @@ pub Unexpandable is Shown {
   fn text(self) -> LogLine { "the old reader can't expand it" }
 }
 
-// `kept` has the poem that was there already.
-pub type Outcome = saved | kept(Stored)
+// `kept` has the poem that was there already, whose refrain would have been lost.
+pub type Outcome = saved | kept(Stored) | kept_added_fields
 
 pub fn Archive.open(take folder: Path) -> Archive {
   io.make_folders(folder)
   Archive { lock: io.lock("{folder}/"), folder }
 }
 
-// Saves `poem`, which is the stored form of `text`, unless a stored refrain has to be kept.
+// Saves `poem`, which is the stored form of `text`, unless the stored file has more to keep.
 pub fn Archive.add(self, name: Str, text: Str, poem: Stored, may_replace: Bool) -> Outcome {
   // The very bytes that are saved have been through the old reader.
   claim before io.save(_, saved, _) {
@@ -43,16 +43,19 @@ pub fn Archive.add(self, name: Str, text: Str, poem: Stored, may_replace: Bool) 
       and any Stored.encode(given) returned file { given == poem and file.bytes == saved }
   }
 
-  // Unless it may be replaced, that file was missing, or had this text and no more of a refrain.
+  // Unless it may be replaced, that file was missing, or had this text, no added field and no more
+  // of a refrain.
   claim before io.save(path, _, _) {
     may_replace
       or was_missing(path)
       or any Stored.decode(file) returned earlier {
-        was_read_as(path, file, text) and comparison.keeps_refrain(earlier, poem)
+        was_read_as(path, file, text)
+          and stored.has_added_fields(file) returned false
+          and comparison.keeps_refrain(earlier, poem)
       }
   }
 
-  // The outcome is true, and a poem is only kept if some of its refrain would go.
+  // The outcome is true, and a poem is only kept if some of its refrain or a field would go.
   claim if succeeds { (result is :saved) == (io.save returned _) }
   claim if succeeds and result is :kept(earlier) {
     not may_replace and any offset: Int {
@@ -60,9 +63,16 @@ pub fn Archive.add(self, name: Str, text: Str, poem: Stored, may_replace: Bool) 
     }
   }
 
+  claim if succeeds and result is :kept_added_fields {
+    not may_replace and any stored.has_added_fields(file) returned true {
+      was_read_as(@path_of(name), file, text)
+    }
+  }
+
   encoded = poem.encode()
   if not reads_as(encoded, text) { fail Refusal.misread }
-  if not may_replace and @load_same_text(name, text) is some(earlier) {
+  if not may_replace and @load_same_text(name, text) is some((earlier, has_added_fields)) {
+    if has_added_fields { return :kept_added_fields }
     if comparison.loses_refrain_word(earlier, poem) { return :kept(earlier) }
   }
 
@@ -80,12 +90,12 @@ spec fn was_read_as(path: Path, file: Str, text: Str) -> Bool {
     and any OldArchive.expand(given) returned expanded { given == file and expanded == text }
 }
 
-// Returns none if the name is free, and fails if it has another text. A damaged file counts as
-// another text, since someone may be able to repair it.
-fn Archive.load_same_text(self, name: Str, text: Str) -> Stored? {
+// Returns the stored poem and whether its file has added fields, or none if the name is free. It
+// fails for another text. A damaged file counts as one, since someone may be able to repair it.
+fn Archive.load_same_text(self, name: Str, text: Str) -> (Stored, Bool)? {
   file = io.read_text(@path_of(name)) catch io.Error { reason: :missing, .. } { return none }
   if not reads_as(file, text) { fail Refusal.name_taken }
-  Stored.decode(file) catch _ { fail Refusal.name_taken }
+  (Stored.decode(file), stored.has_added_fields(file)) catch _ { fail Refusal.name_taken }
 }
 
 fn reads_as(file: Str, text: Str) -> Bool {

@@ -132,7 +132,7 @@ test "a file with any added field is only saved over if it may be replaced" (
   for key in [json_of(:string(name))] + place.others.words().map(word => "\"{word}\"") {
     file = stored_file.replace(place.at, "{key}: {json_of(value)}, {key}: {nested}, {place.at}")
     io.save("out/a.ghazal.json", file)
-    expect folder.add("a", text, poem, may_replace: false) is not :saved
+    expect folder.add("a", text, poem, may_replace: false) is :kept_added_fields
     expect folder.add(
       "a",
       "bezar",

@@ -34,7 +34,7 @@ data Options {
   archive: cli.File,
   poems: List<cli.File>,
   variants: cli.File?,  // spellings that count as the same, in lines such as "kya = kia"
-  may_replace: Bool,    // replace a stored poem even if its text or its refrain would be lost
+  may_replace: Bool,    // replace a stored poem even if its text, refrain or added fields would go
 }
 
 Options is cli.Cli {
@@ -81,6 +81,7 @@ fn add_poem(folder: Archive, file: cli.File, listed: Variants, may_replace: Bool
   report = match folder.add(name, text, poem, may_replace) {
     :saved => summary(poem)
     :kept(earlier) => kept_summary(earlier)
+    :kept_added_fields => "kept the stored file, which has added fields"
   }
 
   Console.print(printf.replace_control_chars("{name}: {report}"))
