@@ -369,6 +369,25 @@ test "a file with added fields is kept and indexed as it is, until --replace" wi
   })
 }
 
+test "one poem's slip doesn't head its whole group in the index" with scenarios {
+  with_tool(() => {
+    write_file("aaa.txt", hasti.replace("ki si hai", "kisi-hai"))
+    write_file("hasti.txt", hasti)
+    write_file("mir.txt", hasti)
+    expect run_command("out aaa.txt hasti.txt mir.txt") == CommandResult {
+      stdout: """
+        aaa: refrain in 3 lines: kisi-hai
+        hasti: refrain in 3 lines: ki si hai
+        mir: refrain in 3 lines: ki si hai
+        indexed 3 poems, 3 with a refrain
+
+        """,
+    }
+
+    expect index_rows() == ["ki si hai,ab,aaa", "ki si hai,ab,hasti", "ki si hai,ab,mir"]
+  })
+}
+
 test "a damaged file is reported, and the rest are indexed" with scenarios {
   with_tool(() => {
     write_file("out/torn.ghazal.json", "half a poem")
