@@ -81,6 +81,32 @@ test "refrains that differ only in hyphens and spaces share a heading" {
   expect to_csv(entries).lines()[1..] == ["jaan-e-man,a,a", "jaan-e-man,a,b", "jaan-e-man,a,c"]
 }
 
+table Form   | text: Str   | group: Int {
+  spaced     | "ki si hai" | 0
+  hyphenated | "kisi-hai"  | 0
+  joined     | "kisihai"   | 0
+  other      | "kya hai"   | 1
+  slip       | "kyahai"    | 1
+  missing    | ""          | 2
+}
+
+test "a group has its commonest form, or the first by name of those that tie" (forms: List<Form>) {
+  // The poems' names sort as their places do, whichever order they're given in.
+  var entries = List.filled_by(forms.size, at => entry(forms[at].text, "a", at.zero_pad(6)))
+  if each(false, true) { entries.reverse() }
+
+  for row in in_order(entries) {
+    own = forms[row.poem.to_int() else panic("it's a place")]
+    shown = Form.all.first_where(form => form.text == row.refrain) else panic("no poem has it")
+    expect shown.group == own.group
+    for rival in Form.all.filter(form => form.group == own.group and form != shown) {
+      lead = forms.count(form => form == shown) - forms.count(form => form == rival)
+      expect lead > 0
+        or (lead == 0 and forms.first_where(form => [shown, rival].has(form)) == shown)
+    }
+  }
+}
+
 test "a poem with no refrain is listed by its rhyme" {
   expect entry_of("ساز\nکی آواز\nکاکل\nدور دراز") == entry("", "از", "a")
   expect entry_of("") == entry("", "", "a")
