@@ -69,14 +69,21 @@ fn sort_key(text: Str) -> (List<(Int, Int)>, Text) {
   (places, text)
 }
 
-// Refrains that differ only in their spacing are all listed as the first of them is.
+// Refrains that differ only in their spacing are all listed in the form that most of them have. A
+// tie goes to the one whose poem is first by name.
 fn with_shared_headings(take entries: List<Entry>) -> List<Entry> {
   claim names_in(result) == names_in(old entries)
 
+  var counts = Map<Text, Int>()
+  for entry in entries.sorted_by(entry => entry.poem) { counts.increment(entry.refrain) }
+
   var headings = Map<Text, Text>()
-  for edit entry in entries {
-    entry.refrain = headings.get_or_insert(letters_of(entry.refrain), entry.refrain)
+  for form, count in counts {
+    edit heading = headings.get_or_insert(letters_of(form), form)
+    if count > counts[heading] { heading = form }
   }
+
+  for edit entry in entries { entry.refrain = headings[letters_of(entry.refrain)] }
 
   entries
 }
