@@ -1,11 +1,5 @@
 # Notes
 
-## Questions for the owner
-1. **Should a rhyme for the ear count?** A couplet with تماشہ among rhymes in ا is kept in full, as is a line with हुआ among rhymes like दवा. A list of letters that rhyme would let them be shortened.
-2. **May a refrain be matched where it's typed onto its rhyme word?** `dawakya hai` can't be cut at `kya hai`, by rule 2. If about half the couplets are typed so, the poem is stored and indexed with the refrain `hai` and the rhyme `kya`. Such lines could be counted toward `kya hai`, and still be kept in full.
-3. **Should a doubtful layout be reported?** These can lose a poem its refrain with no warning, and the last two can give it a wrong one: lines that end in a lone CR or U+2028, a title and a poet's name with no blank line between them (which count as the opening couplet), a title with no blank line after it, and a double-spaced poem whose title is guessed wrongly or that lacks a line.
-4. **Should the index match refrains as loosely as a poem does?** With `kya = kia`, a poem that mostly writes `kiahai` isn't listed under `kya hai`, unless you also list `kya hai = kiahai`. And a run without `--variants` splits the index's groups, with no warning. The archive could keep the list.
-
 ## Rules that must always hold
 1. My poem expands to exactly the text that I supplied, with its own spellings and spacing.
 2. A refrain is made of whole words, in every line that it's taken from.
@@ -36,6 +30,7 @@
 - Spaces, punctuation and verse numbers around a stored refrain's words aren't words, so storing the poem again may move them out of the refrain.
 - A refrain is reported in its most used spelling. A tie goes to the first in the file's list, which for the old writer is the order they were typed in. A file in which no line uses a spelling has no refrain.
 - The index shows a poem's most used refrain in the first listed spelling, without tatweel or invisible characters, and groups refrains that then differ only in spaces or hyphens. A group is shown in the form that most of its poems would have alone. A tie goes to the tied form whose poem is first by name, in Unicode's order.
+- The index matches less loosely than a poem does. With `kya = kia`, a poem that mostly writes `kiahai` is only listed under `kya hai` if `kya hai = kiahai` is listed too.
 - In the index, Urdu comes first, letter by letter in the order of its alphabet, whatever its spacing, optional marks or Arabic forms. Other scripts follow in Unicode's order, so capitals come before small letters. Poems with no refrain come last.
 - The index's rhyme ending is the longest one that the rhyming words share, or empty if most don't rhyme. Those come before the refrain in the couplets' second lines and the opening line, or in any line if a hand-entered refrain doesn't close most couplets. With no refrain, they're the couplets' last words.
 - Two poems with the same name in one run are refused before anything is stored. A file in the archive is damaged if either this program or the old reader can't read it. It's reported, left out of the index, and only overwritten with `--replace`. That includes a file that isn't JSON, such as one with `NaN` in an added field, and one that repeats a field of the format.

@@ -14,10 +14,10 @@ Building needs Python 3.11 and a C compiler. Keep the program beside the folder 
     indexed 3 poems, 2 with a refrain
 
 - **A poem** is a UTF-8 file, in Urdu, Devanagari or Roman script, with two lines for each couplet. Blank lines between couplets are optional, but a title needs one after it, as does a poet's name under it. NAME.txt is stored as NAME.ghazal.json. A different text with that name is refused, unless you pass `--replace`.
-- **A poem that you supply again** is left byte for byte if any word would drop out of its stored refrain, in any line. The run prints `NAME: kept the stored refrain in N lines: REFRAIN`, which is no failure. Otherwise, or with `--replace`, whatever is found now is stored. A stored poem doesn't say who chose its refrain, so a hand-entered one can still be lengthened, or found in more lines.
+- **A poem that you supply again** is left byte for byte if any word would drop out of its stored refrain, in any line. The run prints `NAME: kept the stored refrain in N lines: REFRAIN`, which is no failure. Otherwise whatever is found now is stored, unless the file has added fields. With `--replace`, it always is. A stored poem doesn't say who chose its refrain, so a hand-entered one can still be lengthened, or found in more lines.
 - **A field that you add** to a stored file, such as `"poet"` at the top or `"note"` in a line, makes a run leave that file byte for byte. If you supply the poem again, the run prints `NAME: kept the stored file, which has added fields`, which is no failure, and indexes it as it's stored. `--replace` stores it afresh, without those fields.
 - **The variants** are lines such as `hai = hay = he`. A spelling may have several words, and `#` starts a comment.
-- **The index,** refrain-index.csv, lists the poems by refrain and written rhyme ending, as in `ki si hai,ab,hasti`. Each run rebuilds it from the whole folder, including the old writer's files, so pass the same variants each time. With no poems, that's all that a run does.
+- **The index,** refrain-index.csv, lists the poems by refrain and written rhyme ending, as in `ki si hai,ab,hasti`. Refrains that differ only in spaces or hyphens are shown in the form that most of their poems have. Each run rebuilds it from the whole folder, including the old writer's files, so pass the same variants each time. With no poems, that's all that a run does.
 - **The exit code** is 1 if some poem couldn't be stored or indexed, though the others were, and 2 if the run couldn't start.
 
 The old module, legacy/ghazal_store.py, describes the file format. It expands a poem, or stores one with a refrain that you type:
@@ -25,7 +25,21 @@ The old module, legacy/ghazal_store.py, describes the file format. It expands a 
     $ python3 legacy/ghazal_store.py expand tmp/archive/hasti.ghazal.json
     $ python3 legacy/ghazal_store.py store samples/hasti.txt "ki si hai" "ki  si hay"
 
-NOTES.md says exactly what counts as a refrain, and has the open questions.
+NOTES.md says exactly what counts as a refrain.
+
+## Limits
+
+A refrain is judged from the writing alone, and a run gives no warning of these mistakes.
+- **A rhyme word that's used again can be taken for a refrain.** Couplets in `mera dil` and `tera dil` get the refrain `dil`, unless the poem's other rhymes show that it's only a rhyme. An opening couplet in `manzil` and `mehfil` always does, but one in `sangdil` and `mehfil` may not.
+- **A refrain that's typed onto its rhyme word can be found too short.** If about half the couplets are typed like `dawakya hai`, the poem gets the refrain `hai`, and not `kya hai`.
+- **Some layouts can lose a poem its refrain, or give it a wrong one:**
+  - lines that end in a lone CR or U+2028, which are read as one line
+  - a title and a poet's name with no blank line between them, which are read as the opening couplet
+  - a title with no blank line after it
+  - a missing line, if the poem is double-spaced or has no blank lines between its couplets
+  - a double-spaced poem whose title is taken for its first line, or the other way round
+
+The poem's text is exact all the same. To take a wrong refrain out of a stored poem, you need `--replace`.
 
 ## What you can rely on
 
