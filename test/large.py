@@ -2,6 +2,7 @@
 """Runs the built program on a large archive, and on poems far longer than any ghazal."""
 
 import csv
+import json
 import os
 import random
 import subprocess
@@ -51,5 +52,17 @@ for name, (text, refrain) in poems.items():
 stored = {path: path.read_bytes() for path in Path("archive").glob("*.json")}
 printed = subprocess.run(command, check=True, stdout=subprocess.PIPE).stdout
 assert printed.count(b"kept the stored refrain") == sum(not refrain for _, refrain in poems.values())
+for path, contents in stored.items():
+    assert path.read_bytes() == contents, path
+
+# And once more, with a field added to the last shortened line of each poem.
+for path in stored:
+    poem = json.loads(stored[path])
+    [line for line in poem["lines"] if isinstance(line, dict)][-1]["note"] = words(2)
+    stored[path] = json.dumps(poem).encode()
+    path.write_bytes(stored[path])
+
+printed = subprocess.run(command, check=True, stdout=subprocess.PIPE).stdout
+assert printed.count(b"which has added fields") == len(poems)
 for path, contents in stored.items():
     assert path.read_bytes() == contents, path
