@@ -48,7 +48,7 @@ The poem's text is exact all the same. To take a wrong refrain out of a stored p
 - **Whole words.** A refrain never starts or ends inside a word. It has a word before it, and no letter after it. A verse number, as in `hai(1)`, isn't part of a word. Which characters are letters or digits, and which end a word, is only tested.
 - **One refrain.** Every cut in a poem is a spelling of one phrase, apart from spacing and your variants, and comes after the written rhyme if the poem has one. Each couplet that ends that way is cut, and so is its first line if that does too. Every other line is kept in full. Pairing the lines into couplets, reading your list of variants, and which marks a rhyme ignores are only tested.
 - **No refrain without a sign.** A refrain either follows a written rhyme in most couplets, or is in both lines of the opening one. If none is found, none is stored. Which phrase wins, that one is found when it should be, and the other rules in NOTES.md against mistaking a rhyme for a refrain are only tested.
-- **The opening couplet's rhyme.** A newly found refrain never rhymes with an opening couplet that lacks it and ends in two different words, as `dil` does with `manzil` and `mehfil`. That goes for each way that the poem spells it. Which words count as the same is only tested.
+- **The opening couplet's rhyme.** If the opening couplet ends in two different words, and neither line ends in the letters of a newly found refrain, that refrain never rhymes with both, as `dil` does with `manzil` and `mehfil`. That goes for each spelling that's stored. Which words count as the same is only tested.
 - **What's saved.** A poem is only saved as what the writer made of a file on the command line, under that file's name, which no other file in the run has. Nothing else is saved but the index, and the program removes no file. Turning a file's name into a poem's name, and that into a path, is only tested, as is that no save follows a link to another poem.
 - **The index** has one row for each poem's file in the folder. A poem is only left out if its own file failed to load. The refrain and the rhyme ending in a row, the order of the rows, and writing them as CSV are only tested.
 

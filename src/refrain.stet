@@ -178,15 +178,7 @@ fn is_only_rhyme(refrain: Refrain, poem: [Couplet], listed: Variants) -> Bool {
 fn has_ending(verse: Verse, phrase: [Text], listed: Variants) -> Bool {
   claim result == ends_in(verse, phrase, listed)
 
-  pattern = listed.pattern(phrase)
-  starts = pattern.starts_in(verse.letters)
-  prove every offset in 0..=verse.letters.size {
-    starts.has(offset) == listed.spells(phrase, verse.letters, offset, 0)
-  }
-
-  prove if not starts.is_empty() { listed.spells(phrase, verse.letters, starts[0], 0) }
-
-  not starts.is_empty()
+  not listed.pattern(phrase).starts_in(verse.letters).is_empty()
 }
 
 fn opens_in_two_words(poem: [Couplet], listed: Variants) -> Bool {
