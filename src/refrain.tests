@@ -76,9 +76,9 @@ fn judge(poem: [Plain], phrase: [Text]) -> (List<Int>, Starts)? {
 
 fn expected_starts(poem: [Plain]) -> Starts {
   var best = List<Int>(), starts: Starts = List.filled(poem.size, (none, none))
-  for couplet in poem {
-    for from in reverse 1..couplet.second.size {
-      (score, found) = judge(poem, couplet.second[from..]) else continue
+  for line in poem.map(couplet => couplet.second) + poem.first_items(1).map(pair => pair.first) {
+    for from in reverse 1..line.size {
+      (score, found) = judge(poem, line[from..]) else continue
       if score > best { (best, starts) = (score, found) }
     }
   }
@@ -121,6 +121,16 @@ test "the searches agree when the opening couplet ends freely" (seed: u64) {
 
     expect found_starts(poem) == expected_starts(poem)
   }
+}
+
+test "the searches agree when only the opening line's spelling of a refrain passes" {
+  poem: List<Plain> = [
+    Plain { first: ["manzil", "kya", "kia"], second: ["kia"] },
+    Plain { first: ["dil"], second: ["dawa", "kya", "kya"] },
+    Plain { first: ["dil"], second: ["hua", "kya", "kya"] },
+  ]
+  expect found_starts(poem) == [(none, none), (none, some(1)), (none, some(1))]
+  expect found_starts(poem) == expected_starts(poem)
 }
 
 fn draw(edit rng: random.Rng, most: Int) -> List<Text> {
