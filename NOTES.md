@@ -1,16 +1,22 @@
 # Notes
 
+## Open questions
+- Should `--replace` overwrite a corrected file that has since been damaged, if I supply the same text? For now it's kept so long as this program or the old reader still gets that text from it, as when an editor has added a byte-order mark. It's reported until I mend or remove it. Any other damaged file is replaced.
+
 ## Rules that must always hold
 1. My poem expands to exactly the text that I supplied, with its own spellings and spacing.
 2. A refrain is made of whole words, in every line that it's taken from.
-3. A poem that has no refrain is never given one.
-4. A couplet that departs from the pattern is kept in full, unless that would break rule 8.
+3. A poem that has no refrain is never given one, unless I give it one in a correction.
+4. A couplet that departs from the pattern is kept in full, unless that would break rule 8. In a correction, the pattern is just my words, and only if they close at least two couplets and more than half.
 5. Each way of writing the refrain is stored once.
 6. No poem is saved until the old reader has expanded its file to the supplied text.
 7. A poem in the archive is never lost, unless I ask for it to be replaced.
-8. Unless I pass `--replace`, no run takes a word out of a stored refrain, in any line.
-9. A word that the opening couplet shows to be only a rhyme is never newly stored as a refrain.
+8. Unless I pass `--replace` or correct that poem, no run takes a word out of a stored refrain, in any line.
+9. A word that the opening couplet shows to be only a rhyme is never newly stored as a refrain, unless I give it in a correction.
 10. Unless I pass `--replace`, no run removes or changes a field that I added to a stored file.
+11. My correction stays until I correct that poem again, or replace it with a different text.
+12. A correction never changes a poem's text, and the old reader checks it before it's saved.
+13. A review writes nothing.
 
 ## Other rules
 - A refrain is only found if it closes at least two couplets, and more than half of them.
@@ -36,3 +42,10 @@
 - Two poems with the same name in one run are refused before anything is stored. A file in the archive is damaged if either this program or the old reader can't read it. It's reported, left out of the index, and only overwritten with `--replace`. That includes a file that isn't JSON, such as one with `NaN` in an added field, and one that repeats a field of the format.
 - No file in the archive is saved through a symbolic link, and none is read through one that leads out of the folder. The folder itself may be a link.
 - In the index, a cell that a spreadsheet would run as a formula, such as the name `-a`, has a `'` before it.
+- A review and a correction count the lines of the poem's text, even if a hand-edited file has several of them in one stored line. A field that was added to such a stored line can't be kept, since it belongs to no one line.
+- In a review, a word is the same whatever its hyphens, tatweel or invisible characters, and a listed variant counts with or without its optional marks. A shortened line that has no word before its refrain still counts as a line.
+- In a correction, variants apply to the words as I type them. With `kya = kia`, `--refrain "kya hai"` matches `kiahai`, but `--refrain kyahai` doesn't match `kia hai`. A line that's in no couplet, such as a title, is shortened like any other.
+- `"corrected"` is an added field if it's in a line, or has any value but `true`. At the top of the file, such a field can't be kept beside the mark, so a correction is refused.
+- A correction lays the file out afresh, with the mark first. Added fields keep their order, and are copied just as they're written.
+- Correcting a poem in a missing archive makes the folder and its index, as any run but a review does. The poem is refused as absent.
+- `--replace` doesn't overwrite a file that the disk fails to read, since it may hold a correction.
