@@ -83,6 +83,20 @@ pub fn Stored.expanded_lines(self) -> List<Text> {
   })
 }
 
+pub fn Stored.text(self) -> Text { @expanded_lines().join("\n") }
+
+// The line of the text on which each stored line starts, from 0. That isn't always its own
+// position, since the old reader lets a stored line hold a line feed.
+pub fn Stored.positions_in_text(self) -> List<Int> {
+  var positions = List<Int>(), next = 0
+  for line in @expanded_lines() {
+    positions.push(next)
+    next += line.count("\n") + 1
+  }
+
+  positions
+}
+
 pub fn Stored.shortened_count(self) -> Size { @lines.count(line => line is :shortened(_)) }
 
 spec fn use_count(lines: [Line], spelling: Int) -> Int {

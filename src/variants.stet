@@ -2,6 +2,7 @@
 // "کیوں کر = کیونکر". A phrase here is a list of words' keys.
 part pattern
 
+import ./rhyme
 import ./words
 
 // `standard` is the first that was listed, with its spaces and hyphens. `spellings` have neither.
@@ -82,6 +83,16 @@ fn Variants.add(edit self, phrases: [List<Text>], standard: Str) {
     @groups[target].spellings.append(joining)
     @longest_spelling = max(@longest_spelling, spelling.size)
   }
+}
+
+// The same list, for words whose optional marks have been taken out.
+pub fn Variants.without_marks(self) -> Variants {
+  var unmarked = Variants {}
+  for group in @groups {
+    unmarked.add(group.spellings.map(spelling => [rhyme.without_marks(spelling)]), group.standard)
+  }
+
+  unmarked
 }
 
 spec fn joined(run: [Text]) -> [u8] { run.flat_map(key => key.bytes) }
