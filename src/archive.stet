@@ -26,6 +26,10 @@ pub type Outcome = saved | kept(Stored) | kept_added_fields
 
 pub fn Archive.open(take folder: Path) -> Archive {
   io.make_folders(folder)
+  Archive.open_existing(folder)
+}
+
+pub fn Archive.open_existing(take folder: Path) -> Archive {
   Archive { lock: io.lock("{folder}/"), folder }
 }
 

@@ -1,9 +1,11 @@
 // ghazal [--variants FILE] [--replace] ARCHIVE [POEM...]
+// ghazal [--variants FILE] ARCHIVE --review
 import cli
 import io
 import printf
 import ./archive { Archive }
 import ./index
+import ./review { Reviewer }
 import ./stored { Stored }
 import ./variants { Variants }
 import ./writer
@@ -35,7 +37,10 @@ data Options {
   poems: List<cli.File>,
   variants: cli.File?,  // spellings that count as the same, in lines such as "kya = kia"
   may_replace: Bool,    // replace a stored poem even if its text, refrain or added fields would go
+  review: Bool,         // print doubts about the stored poems' refrains, and write nothing
 }
+  where not review or (poems.is_empty() and not may_replace),
+    "--review can't be used with a POEM or --replace"
 
 Options is cli.Cli {
   archive as "ARCHIVE", poems as "POEM", variants as "--variants FILE", may_replace as "--replace"
@@ -74,6 +79,10 @@ fn kept_summary(poem: Stored) -> Text {
   "kept the stored refrain in {count} {if count == 1 { "line" } else { "lines" }}: {refrain}"
 }
 
+fn print_about(name: Str, report: Str) {
+  Console.print(printf.replace_control_chars("{name}: {report}"))
+}
+
 fn add_poem(folder: Archive, file: cli.File, listed: Variants, may_replace: Bool) {
   text = io.read_text(file.path())
   poem = writer.store(text, listed)
@@ -84,7 +93,7 @@ fn add_poem(folder: Archive, file: cli.File, listed: Variants, may_replace: Bool
     :kept_added_fields => "kept the stored file, which has added fields"
   }
 
-  Console.print(printf.replace_control_chars("{name}: {report}"))
+  print_about(name, report)
 }
 
 // Returns whether every poem was stored. One that isn't doesn't hold up the others.
@@ -157,13 +166,47 @@ fn rebuild_index(folder: Archive, listed: Variants) -> Bool {
   entries.size == names.size
 }
 
+// Returns whether every stored poem was reviewed.
+fn review_poems(folder: Archive, listed: Variants) -> Bool {
+  names = folder.names()
+  reviewer = Reviewer.new(listed)
+  var reviewed = 0, in_doubt = 0
+  for name in names {
+    poem = folder.load(name) catch e {
+      Log.line("ghazal: the stored poem {name} is left out of the review: {e}")
+      continue
+    }
+
+    reviewed += 1
+    doubts = reviewer.doubts(poem)
+    if not doubts.is_empty() { in_doubt += 1 }
+    for doubt in doubts { print_about(name, doubt.message()) }
+  }
+
+  Console.print("reviewed {reviewed.with_noun("poem", "poems")}, {in_doubt} in doubt")
+  reviewed == names.size
+}
+
 fn main() -> u8 {
+  // A review writes nothing.
+  claim every cli.read<Options>(_, _, _, _, _) returned options {
+    if options.review { io.save never called and io.make_folders never called }
+  }
+
   options = cli.read<Options>("ghazal") catch e { return cli.report(e) }
   if repeated_name(options.poems) is some(name) {
     return io.report(2, "ghazal: two poems are both named {name}")
   }
 
   listed = read_variants(options.variants) catch e { return io.report(2, "ghazal: variants: {e}") }
+  if options.review {
+    are_all_reviewed = review_poems(Archive.open_existing(options.archive.path()), listed) catch e {
+      return io.report(2, "ghazal: {e}")
+    }
+
+    return if are_all_reviewed { 0 } else { 1 }
+  }
+
   folder = Archive.open(options.archive.path()) catch e { return io.report(2, "ghazal: {e}") }
 
   are_all_stored = add_poems(folder, options, listed)

@@ -486,3 +486,121 @@ test "whatever fails, a poem is old or new, and the next run mends the index" wi
     check_all_or_nothing("out new/a.txt --replace", reads: ["out"])
   })
 }
+
+// Stores four poems, each with a mistake that reading would show.
+fn store_doubtful_poems() {
+  write_file(
+    "dil.txt",
+    """
+      sab se juda hai mera dil
+      kis ne chhua hai tera dil
+
+      raat dhali aur tum na aaye
+      jaag raha hai kis ka dil
+
+      """,
+  )
+  write_file("hasti.txt", "{hasti}\nbar bar us ke dar pe jata hun\nhalat ab iztirab ki si hay \n")
+  write_file(
+    "nadan.txt",
+    """
+      Ghazal
+      dil-e-nadan tujhe hua kya hai
+      aakhir is dard ki dawa kya hai
+      ham hain mushtaq aur wo bezar
+      ya ilahi ye majra kya  hai?
+      jaan tum par nisar karta hun
+      main nahin jaanta dua kya hai
+
+      """,
+  )
+  write_file(
+    "umeed.txt",
+    """
+      کوئی امید برنہیں آتی
+      کوئی صورت نظر نہیں آتی
+
+      موت کا ایک دن معین ہے
+      نیند کیوں رات بھرنہیں آتی
+
+      آگے آتی تھی حال دل پہ ہنسی
+      اب کسی بات پر نہیں آتی
+
+      """,
+  )
+  expect run_command("out dil.txt hasti.txt nadan.txt umeed.txt") == CommandResult {
+    stdout: """
+      dil: refrain in 3 lines: dil
+      hasti: refrain in 3 lines: ki si hai
+      nadan: no refrain
+      umeed: refrain in 4 lines: آتی
+      indexed 4 poems, 3 with a refrain
+
+      """,
+  }
+}
+
+test "a review prints the doubts in order of name" with scenarios {
+  with_tool(() => {
+    store_doubtful_poems()
+    expect run_command("out --review") == CommandResult {
+      stdout: """
+        hasti: line 8 departs: halat ab iztirab ki si hay
+        nadan: no refrain, but 4 of 7 lines end in: hai
+        umeed: before the refrain, 2 of 4 lines have: نہیں
+        reviewed 4 poems, 3 in doubt
+
+        """,
+    }
+  })
+}
+
+test "a review uses the variants, counts a poem once, and makes no index" with scenarios {
+  with_tool(() => {
+    _ = store_by_hand("one", "{nadan}\nzaban\nkuch \u{1b}aur", ["hai"])
+    expect run_command("out --review --variants list") == CommandResult {
+      stdout: """
+        one: before the refrain, 3 of 3 lines have: kya
+        one: line 8 departs: kuch \u{fffd}aur
+        reviewed 1 poem, 1 in doubt
+
+        """,
+    }
+
+    expect read_file("out/refrain-index.csv") is none
+  })
+}
+
+test "a review reports a damaged file, and doesn't count it" with scenarios {
+  damaged = each("half a poem", "\u{feff}{OldArchive.store("hua hai\ndawa hai", [])}")
+  with_tool(() => {
+    expect run_command("out b.txt").exit_code == 0
+    write_file("out/a.ghazal.json", damaged)
+    run = run_command("out --review")
+    expect run.exit_code == 1 and run.stdout == "reviewed 1 poem, 0 in doubt\n"
+    expect run.stderr.contains("poem a is left out of the review")
+  })
+}
+
+test "a review doesn't make a missing archive" with scenarios {
+  with_tool(() => {
+    for folder in ["out", "out", "a.txt"] {
+      run = run_command("{folder} --review")
+      expect run.exit_code == 2 and run.stdout == "" and run.stderr.contains(folder)
+    }
+  })
+}
+
+test "options that don't go together write nothing" with scenarios {
+  mistakes: List<Text> = ["--review a.txt", "--review --replace", "--review --variants x"]
+  with_tool(() => {
+    file = store_by_hand("nadan", nadan, [])
+    for mistake in mistakes {
+      run = run_command("out {mistake}")
+      expect run.exit_code == 2 and run.stdout == ""
+    }
+
+    expect read_file("out/nadan.ghazal.json") == file
+    expect read_file("out/refrain-index.csv") is none and expanded("a") is none
+  })
+}
