@@ -19,7 +19,7 @@ pub spec fn Verse.is_from(self, lines: [Str]) -> Bool {
   @position < lines.size and words.are_words_of(lines[@position], @words)
 }
 
-fn Verse.of_line(position: Size, line: Str) -> Verse? {
+pub fn Verse.of_line(position: Size, line: Str) -> Verse? {
   claim if result is some(verse) {
     verse.position == position and words.are_words_of(line, verse.words)
   }

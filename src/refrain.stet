@@ -37,7 +37,7 @@ spec fn is_closed_by(verse: Verse, word: Int, phrase: [Text], listed: Variants) 
 }
 
 // The first word from which the verse spells `phrase`.
-spec fn phrase_start(verse: Verse, phrase: [Text], listed: Variants) -> Int? {
+pub spec fn phrase_start(verse: Verse, phrase: [Text], listed: Variants) -> Int? {
   claim if result is some(start) { is_closed_by(verse, start, phrase, listed) }
   claim every word in 1..verse.words.size {
     if is_closed_by(verse, word, phrase, listed) { result is some(start) and start <= word }
@@ -306,7 +306,7 @@ fn occurrences_of(phrase: [Text], poem: [Couplet], listed: Variants) -> List<Occ
 }
 
 // Spaces inside the phrase don't count, but it has to begin where a word does.
-fn start_of(
+pub fn start_of(
   pattern: Pattern,
   verse: Verse,
   phrase: ProofOnly<List<Text>>,

@@ -3,6 +3,7 @@ part proofs/writer
 
 import ./couplets { Couplet, Verse }
 import ./refrain { Occurrence, Refrain, Start }
+import ./rhyme
 import ./stored { Span, Stored }
 import ./variants { Variants }
 import ./words
@@ -88,6 +89,36 @@ pub fn store(text: Str, listed: Variants) -> Stored {
   }
 
   Stored.new(lines, spans)
+}
+
+// Stores a poem with a refrain that the user chose, which needs no rhyme or other sign. `phrase`
+// has its words' keys, or is none for no refrain.
+pub fn store_with(text: Str, phrase: List<Text>?, listed: Variants) -> Stored {
+  lines = text.split('\n').list()
+  chosen = phrase else return Stored.new(lines, Map())
+  var spans = spans_of_phrase(lines, chosen, listed)
+
+  // If few couplets close with it, they may have been misread, and so none is said to depart.
+  poem = couplets.find(lines)
+  departing = poem.filter(couplet => not spans.has(couplet.second.position))
+  if rhyme.is_pattern(poem.size - departing.size, poem.size) {
+    for couplet in departing { spans.swap_remove(couplet.first.position) }
+  }
+
+  Stored.new(lines, spans)
+}
+
+// Where `phrase` is in each line that ends in it, whether or not that line is in a couplet.
+fn spans_of_phrase(lines: [Str], phrase: [Text], listed: Variants) -> Map<Int, Span> {
+  pattern = listed.pattern(phrase)
+  var spans = Map<Int, Span>()
+  for position, line in lines {
+    verse = Verse.of_line(position, line) else continue
+    start = refrain.start_of(pattern, verse, proof_only(phrase), proof_only(listed)) else continue
+    spans[position] = span_from(start, verse)
+  }
+
+  spans
 }
 
 // Whether `span` runs from the word at `start` to the end of the last word.

@@ -306,3 +306,74 @@ test "any text expands exactly, and is only cut between words" (lines: List<(Tex
     expect not short.after.chars.any(unicode.is_letter)
   }
 }
+
+// Like `check`, for a refrain that's typed.
+fn check_typed(typed: Str, poem: Str, list: Str = "") {
+  expected = poem.replace(" / ", "\n")
+  text = expected.replace("[", "").replace("]", "")
+  expect marked(store_with(text, words.keys(typed), Variants.parse(list))) == expected
+}
+
+test "a typed refrain needs no rhyme or other sign, and may overrule the opening couplet" {
+  check_typed("hai", "hua [hai] / bezar")
+  check_typed("hai", "a / subah [hai] / b / shaam [hai] / c / raat [hai]")
+  check_typed("dil", "ye manzil / wo mehfil / a / mera [dil] / b / tera [dil]")
+}
+
+test "a typed refrain is cut from a title, and from lines that were paired wrongly" {
+  check_typed("kya hai", "Ghazal / hua [kya hai] / dawa [kya hai] / bezar / majra [kya hai]")
+  check_typed("hai", "kya [hai] /  / hua [hai] / dawa [hai] / bezar / majra [hai] / dua [hai]")
+}
+
+test "a typed refrain matches despite spacing, punctuation and listed variants" {
+  check_typed(
+    each("kya hai", " “kia,  hai”؟"),
+    "hua [kya  hai]?\r / dawa [kiahai](1) / ada “[kya-hai]”",
+    "kya = kia",
+  )
+  check_typed("kya hai", "hua [kya hai] / dawa kia hai")
+}
+
+test "a typed refrain is whole words, with a word before them" {
+  check_typed("kya hai", "kya hai / 1. kya hai / majrakya hai / hua kya hai ab / hua kya haiz")
+}
+
+test "a couplet that departs from a typed refrain stays in full if most couplets have it" {
+  check_typed("hai", "a / hua [hai] / b / dawa [hai] / ada hai / kuch aur")
+  check_typed("hai", "a / hua [hai] / b / dawa [hai] / ada [hai] / kuch aur / c / d")
+  check_typed("hai", "a / hua [hai] / ada [hai] / kuch aur")
+}
+
+test "with no refrain chosen, every line goes in full" {
+  text = "hua hai\ndawa hai\nbezar\nmajra hai\n"
+  poem = store_with(text, none, Variants.empty())
+  expect marked(poem) == text and poem.refrain.is_empty()
+}
+
+// A line, and how it's cut if it's shortened for "kya hai".
+table Typed | text: Str       | cut: Str {
+  usual     | "hua kya hai"   | "hua [kya hai]"
+  variant   | "dil  kiahai ?" | "dil  [kiahai] ?"
+  joined    | "majrakya hai"  | ""
+  alone     | "kya hai"       | ""
+}
+
+test "a typed refrain is cut as a plain reading says" (pairs: List<(Typed, Typed)>, title: Typed?) {
+  closed = pairs.count(pair => pair.1.cut != "")
+  is_usual = closed >= 2 and 2 * closed > pairs.size
+
+  var stanzas = List<Text>()
+  if title is some(line) {
+    stanzas.push(if line.cut == "" { line.text } else { line.cut })
+  }
+
+  for (first, second) in pairs {
+    is_in_full = first.cut == "" or (is_usual and second.cut == "")
+    stanzas.push(
+      "{if is_in_full { first.text } else { first.cut }}"
+        + " / {if second.cut == "" { second.text } else { second.cut }}"
+    )
+  }
+
+  check_typed("kya hai", stanzas.join("\n\n"), "kya = kia")
+}
