@@ -2,6 +2,7 @@
 import glue
 import io
 import ./comparison
+import ./fields
 import ./old_archive { OldArchive }
 import ./stored { Stored }
 
@@ -54,7 +55,7 @@ pub fn Archive.add(self, name: Str, text: Str, poem: Stored, may_replace: Bool) 
       or was_missing(path)
       or any Stored.decode(file) returned earlier {
         was_read_as(path, file, text)
-          and stored.has_added_fields(file) returned false
+          and fields.has_added_fields(file) returned false
           and comparison.keeps_refrain(earlier, poem)
       }
   }
@@ -68,7 +69,7 @@ pub fn Archive.add(self, name: Str, text: Str, poem: Stored, may_replace: Bool) 
   }
 
   claim if succeeds and result is :kept_added_fields {
-    not may_replace and any stored.has_added_fields(file) returned true {
+    not may_replace and any fields.has_added_fields(file) returned true {
       was_read_as(@path_of(name), file, text)
     }
   }
@@ -99,7 +100,7 @@ spec fn was_read_as(path: Path, file: Str, text: Str) -> Bool {
 fn Archive.load_same_text(self, name: Str, text: Str) -> (Stored, Bool)? {
   file = io.read_text(@path_of(name)) catch io.Error { reason: :missing, .. } { return none }
   if not reads_as(file, text) { fail Refusal.name_taken }
-  (Stored.decode(file), stored.has_added_fields(file)) catch _ { fail Refusal.name_taken }
+  (Stored.decode(file), fields.has_added_fields(file)) catch _ { fail Refusal.name_taken }
 }
 
 fn reads_as(file: Str, text: Str) -> Bool {

@@ -132,15 +132,3 @@ pub fn Stored.usual_spelling(self) -> Text? {
 pub fn Stored.encode(self) -> Text { json.pretty(json.encode(self)) + "\n" }
 
 pub fn Stored.decode(file: Str) -> Stored { json.decode<Stored>(file) }
-
-// Whether a stored file has a field that the format doesn't name, which `decode` skips. The strict
-// decoders can't tell, since they also refuse a file for other things, such as `"format": 1.0`.
-pub fn has_added_fields(file: Str) -> Bool {
-  doc = json.parse_with(file, json.Options { allow_duplicates: true, keep_deeper_raw: true })
-  has_field_besides(doc.root(), ["format", "refrain", "lines"])
-    or doc.at("lines").items().any(line => has_field_besides(line, ["before", "spelling", "after"]))
-}
-
-fn has_field_besides(node: json.Node, names: [Str]) -> Bool {
-  node.value() is :object(fields) and fields.any(field => not names.has(field.name))
-}
