@@ -1,6 +1,7 @@
 // The folder of stored poems. Every poem goes in through `Archive.add`.
 import glue
 import io
+import json
 import ./comparison
 import ./fields
 import ./old_archive { OldArchive }
@@ -23,7 +24,7 @@ pub Unexpandable is Shown {
 }
 
 // `kept` has the poem that was there already, whose refrain would have been lost.
-pub type Outcome = saved | kept(Stored) | kept_added_fields
+pub type Outcome = saved | kept(Stored) | kept_added_fields | kept_correction
 
 pub fn Archive.open(take folder: Path) -> Archive {
   io.make_folders(folder)
@@ -60,6 +61,15 @@ pub fn Archive.add(self, name: Str, text: Str, poem: Stored, may_replace: Bool) 
       }
   }
 
+  // Even if it may be replaced, that file was read, and didn't have a correction of this text.
+  claim before io.save(path, _, _) {
+    was_missing(path)
+      or (any io.read_text(from, _) failed io.Error { reason: :not_utf8, .. } { from == path })
+      or any io.read_text(from, _) returned file {
+        from == path and is_correction_of(file, text) returned false
+      }
+  }
+
   // The outcome is true, and a poem is only kept if some of its refrain or a field would go.
   claim if succeeds { (result is :saved) == (io.save returned _) }
   claim if succeeds and result is :kept(earlier) {
@@ -76,9 +86,13 @@ pub fn Archive.add(self, name: Str, text: Str, poem: Stored, may_replace: Bool) 
 
   encoded = poem.encode()
   if not reads_as(encoded, text) { fail Refusal.misread }
-  if not may_replace and @load_same_text(name, text) is some((earlier, has_added_fields)) {
-    if has_added_fields { return :kept_added_fields }
-    if comparison.loses_refrain_word(earlier, poem) { return :kept(earlier) }
+  if @read_earlier(name, may_replace) is some(file) {
+    if is_correction_of(file, text) { return :kept_correction }
+    if not may_replace {
+      (earlier, has_added_fields) = decode_same_text(file, text)
+      if has_added_fields { return :kept_added_fields }
+      if comparison.loses_refrain_word(earlier, poem) { return :kept(earlier) }
+    }
   }
 
   io.save(@path_of(name), encoded)
@@ -95,10 +109,25 @@ spec fn was_read_as(path: Path, file: Str, text: Str) -> Bool {
     and any OldArchive.expand(given) returned expanded { given == file and expanded == text }
 }
 
-// Returns the stored poem and whether its file has added fields, or none if the name is free. It
-// fails for another text. A damaged file counts as one, since someone may be able to repair it.
-fn Archive.load_same_text(self, name: Str, text: Str) -> (Stored, Bool)? {
-  file = io.read_text(@path_of(name)) catch io.Error { reason: :missing, .. } { return none }
+// Returns the stored file, or none if the name is free. One that isn't text may be replaced, but
+// not one that the disk fails to read, which could have a correction.
+fn Archive.read_earlier(self, name: Str, may_replace: Bool) -> Text? {
+  io.read_text(@path_of(name)) catch e {
+    if e.reason is :missing or (may_replace and e.reason is :not_utf8) { return none }
+    fail e
+  }
+}
+
+// Either reader will do, so that a slip in a hand edit doesn't cost the user a correction.
+fn is_correction_of(file: Str, text: Str) -> Bool {
+  fields.is_corrected(file)
+    and (((Stored.decode(file).text() == text) catch json.Error(_) { false })
+      or reads_as(file, text))
+}
+
+// Returns the stored poem and whether its file has added fields. It fails for another text. A
+// damaged file counts as one, since someone may be able to repair it.
+fn decode_same_text(file: Str, text: Str) -> (Stored, Bool) {
   if not reads_as(file, text) { fail Refusal.name_taken }
   (Stored.decode(file), fields.has_added_fields(file)) catch _ { fail Refusal.name_taken }
 }
@@ -140,8 +169,17 @@ fn poem_names(files: [Text]) -> List<Text> {
   names
 }
 
-pub fn Archive.load(self, name: Str) -> Stored {
+pub fn Archive.load(self, name: Str) -> Stored { decode_for_both(io.read_text(@path_of(name))) }
+
+// Returns none for a poem that has been corrected. It still fails if that one is damaged.
+pub fn Archive.load_uncorrected(self, name: Str) -> Stored? {
   file = io.read_text(@path_of(name))
+  poem = decode_for_both(file)
+  if fields.is_corrected(file) { none } else { poem }
+}
+
+// Fails unless both this program and the old reader can read the file.
+fn decode_for_both(file: Str) -> Stored {
   poem = Stored.decode(file)
 
   // `decode` accepts a few things that the old reader doesn't, such as a byte-order mark. Asking

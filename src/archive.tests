@@ -160,3 +160,16 @@ test "a file that only writes the format's own fields another way can be stored 
   io.save("out/a.ghazal.json", stored_file.replace(usual, other))
   expect folder.add("a", text, Stored.decode(stored_file), may_replace: false) is :saved
 }
+
+test "a correction isn't replaced by its own text, whatever the disk fails to do" {
+  folder = Archive.open("out")
+  poem = Stored.new(["hua hai"], Map())
+  file = fields.corrected_file(poem.encode(), poem)
+  io.save("out/a.ghazal.json", file)
+  simulate(() => {
+    outcome = folder.add("a", "hua hai", poem, may_replace: true) catch _ { return }
+    expect outcome is :kept_correction
+  })
+
+  expect io.read_text("out/a.ghazal.json") == file
+}

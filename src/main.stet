@@ -91,6 +91,7 @@ fn add_poem(folder: Archive, file: cli.File, listed: Variants, may_replace: Bool
     :saved => summary(poem)
     :kept(earlier) => kept_summary(earlier)
     :kept_added_fields => "kept the stored file, which has added fields"
+    :kept_correction => "kept the correction"
   }
 
   print_about(name, report)
@@ -172,12 +173,13 @@ fn review_poems(folder: Archive, listed: Variants) -> Bool {
   reviewer = Reviewer.new(listed)
   var reviewed = 0, in_doubt = 0
   for name in names {
-    poem = folder.load(name) catch e {
+    uncorrected = folder.load_uncorrected(name) catch e {
       Log.line("ghazal: the stored poem {name} is left out of the review: {e}")
       continue
     }
 
     reviewed += 1
+    poem = uncorrected else continue
     doubts = reviewer.doubts(poem)
     if not doubts.is_empty() { in_doubt += 1 }
     for doubt in doubts { print_about(name, doubt.message()) }

@@ -604,3 +604,62 @@ test "options that don't go together write nothing" with scenarios {
     expect read_file("out/refrain-index.csv") is none and expanded("a") is none
   })
 }
+
+fn with_mark(file: Str) -> Text { "\{\"corrected\": true,{file[1..]}" }
+
+test "a corrected poem that's supplied again is left as it is, even with --replace" with scenarios {
+  spellings = each("", "hai", "ki si hai").split(',').filter(typed => typed != "")
+  file = with_mark(OldArchive.store(hasti, spellings.map(typed => copy typed)))
+    .replace("\n}", each("\n}", `, "poet": "Mir"}`))
+  with_tool(() => {
+    write_file("one.txt", hasti)
+    write_file("out/one.ghazal.json", file)
+    for flags in ["", "--replace"] {
+      expect run_command("out one.txt {flags}") == CommandResult {
+        stdout: "one: kept the correction\nindexed 1 poem, {spellings.size} with a refrain\n",
+      }
+
+      expect read_file("out/one.ghazal.json") == file
+    }
+  })
+}
+
+test "another text for a corrected poem needs --replace, and is then uncorrected" with scenarios {
+  file = with_mark(OldArchive.store(ghazal, []))
+  with_tool(() => {
+    write_file("out/a.ghazal.json", file)
+    refused = run_command("out new/a.txt")
+    expect refused.exit_code == 1 and refused.stderr.contains("--replace")
+    expect read_file("out/a.ghazal.json") == file
+
+    expect run_command("out new/a.txt --replace").exit_code == 0
+    expect read_file("out/a.ghazal.json") == OldArchive.store(plain, []) + "\n"
+  })
+}
+
+test "a damaged correction is kept and reported, so long as a reader gets its text" with scenarios {
+  file = with_mark(OldArchive.store(ghazal, []))
+  (damaged, is_kept) = each(
+    ("\u{feff}{file}", true),
+    (file.replace("\n}", `, "year": NaN}`), true),
+    (file.replace(`"format": 1`, `"format": 2`), false),
+    (file.replace("\n}", ""), false),
+  )
+  with_tool(() => {
+    write_file("out/a.ghazal.json", damaged)
+    expect run_command("out --review").exit_code == 1
+    expect run_command("out a.txt --replace").exit_code == if is_kept { 1 } else { 0 }
+    expect (read_file("out/a.ghazal.json") == damaged) == is_kept
+  })
+}
+
+test "a review counts a corrected poem, but doesn't doubt it" with scenarios {
+  file = OldArchive.store(hasti, [])
+  with_tool(() => {
+    write_file("out/a.ghazal.json", with_mark(file))
+    write_file("out/b.ghazal.json", with_mark(file).replace("true", "false"))
+    expect run_command("out --review") == CommandResult {
+      stdout: "b: no refrain, but 3 of 4 lines end in: hai\nreviewed 2 poems, 1 in doubt\n",
+    }
+  })
+}
