@@ -1,4 +1,5 @@
-// The folder of stored poems. Every poem goes in through `Archive.add`.
+// The folder of stored poems. Every poem goes in through `Archive.add`, and is only changed by that
+// or `Archive.correct`.
 import glue
 import io
 import json
@@ -6,6 +7,8 @@ import ./comparison
 import ./fields
 import ./old_archive { OldArchive }
 import ./stored { Stored }
+import ./variants { Variants }
+import ./writer
 
 const extension = ".ghazal.json"
 
@@ -15,6 +18,8 @@ pub type Archive { folder: Path, lock: io.Lock }
 pub table Refusal | message: LogLine {
   misread         | "the old reader doesn't give this text back, so it wasn't stored"
   name_taken      | "the archive has another text by this name. Rename this one, or use --replace"
+  absent          | "the archive has no poem by this name"
+  no_such_ending  | "no line ends in those words, as whole words with a word before them"
 }
 
 pub data Unexpandable {}
@@ -135,6 +140,38 @@ fn decode_same_text(file: Str, text: Str) -> (Stored, Bool) {
 fn reads_as(file: Str, text: Str) -> Bool {
   expanded = OldArchive.expand(file) catch glue.LibraryError(_) { return false }
   expanded == text
+}
+
+// Sets a stored poem's refrain to `phrase`, or to none, and returns the poem as it's now stored.
+pub fn Archive.correct(self, name: Str, phrase: List<Text>?, listed: Variants) -> Stored {
+  // The old reader has given the same text for the file that's there, and for the very bytes that
+  // are saved over it.
+  claim before io.save(path, saved, _) {
+    path == @path_of(name)
+      and any OldArchive.expand(corrected) returned text {
+        corrected.bytes == saved and any fields.corrected_file(file, _) returned made {
+          made == corrected and was_read_as(path, file, text)
+        }
+      }
+  }
+
+  // A correction that's refused saves nothing, and one that's reported was saved.
+  claim io.save.calls.size <= 1
+  claim succeeds == (io.save returned _)
+
+  file = io.read_text(@path_of(name)) catch io.Error { reason: :missing, .. } {
+    fail Refusal.absent
+  }
+
+  text = OldArchive.expand(file) catch glue.LibraryError(_) { fail Unexpandable {} }
+  _ = Stored.decode(file)  // A file that only the old reader accepts is damaged too.
+
+  poem = writer.store_with(text, phrase, listed)
+  if phrase is not none and poem.shortened_count() == 0 { fail Refusal.no_such_ending }
+  corrected = fields.corrected_file(file, poem)
+  if not reads_as(corrected, text) { fail Refusal.misread }
+  io.save(@path_of(name), corrected)
+  poem
 }
 
 // The names of the stored poems, in order.

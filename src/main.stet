@@ -1,19 +1,22 @@
 // ghazal [--variants FILE] [--replace] ARCHIVE [POEM...]
 // ghazal [--variants FILE] ARCHIVE --review
+// ghazal [--variants FILE] ARCHIVE --correct NAME (--refrain WORDS | --no-refrain)
 import cli
 import io
+import json
 import printf
 import ./archive { Archive }
 import ./index
 import ./review { Reviewer }
 import ./stored { Stored }
 import ./variants { Variants }
+import ./words
 import ./writer
 
-// Nothing is saved but the index, and poems that have passed the checks in `Archive.add`.
-// No file is removed or renamed.
+// Nothing is saved but the index, and poems that have passed the checks in `Archive.add` or
+// `Archive.correct`. No file is removed or renamed.
 claim never uses files except [files.read, io.make_folders, io.lock, io.save]
-claim never uses io.save except [Archive.add, Archive.save_index]
+claim never uses io.save except [Archive.add, Archive.correct, Archive.save_index]
 
 // Each poem is what the writer made of a file on the command line, and goes under that file's name,
 // which no other file there has. It may only replace another if --replace was passed.
@@ -30,6 +33,14 @@ claim before Archive.add(_, name, text, poem, may_replace) {
   }
 }
 
+// Only the poem that's named on the command line is corrected, and to the words that are given
+// there.
+claim before Archive.correct(_, name, phrase, _) {
+  any cli.read<Options>(_, _, _, _, _) returned options {
+    options.correct == name and phrase == options.phrase()
+  }
+}
+
 // Stores each POEM in the folder ARCHIVE, with its refrain written once, and indexes the whole
 // folder.
 data Options {
@@ -38,13 +49,30 @@ data Options {
   variants: cli.File?,  // spellings that count as the same, in lines such as "kya = kia"
   may_replace: Bool,    // replace a stored poem even if its text, refrain or added fields would go
   review: Bool,         // print doubts about the stored poems' refrains, and write nothing
+  correct: Text?,       // set this stored poem's refrain, which later runs then keep
+  refrain: Words?,      // the words that --correct sets
+  no_refrain: Bool,     // have --correct put every line in full
 }
-  where not review or (poems.is_empty() and not may_replace),
-    "--review can't be used with a POEM or --replace"
+  where not review or correct is none, "--review can't be used with --correct",
+    (not review and correct is none) or (poems.is_empty() and not may_replace),
+    "--review and --correct can't be used with a POEM or --replace",
+    correct is none or (refrain is not none) != no_refrain,
+    "--correct needs exactly one of --refrain and --no-refrain",
+    correct is not none or (refrain is none and not no_refrain),
+    "--refrain and --no-refrain need --correct"
 
 Options is cli.Cli {
-  archive as "ARCHIVE", poems as "POEM", variants as "--variants FILE", may_replace as "--replace"
+  archive as "ARCHIVE",
+  poems as "POEM",
+  variants as "--variants FILE",
+  may_replace as "--replace",
+  correct as "--correct NAME",
+  refrain as "--refrain WORDS"
 }
+
+type Words = Text where not words.split(it).is_empty(), "has to have a word"
+
+fn Options.phrase(self) -> List<Text>? { @refrain.map(typed => words.keys(typed)) }
 
 fn read_variants(file: cli.File?) -> Variants {
   if file is some(list) { Variants.parse(io.read_text(list.path())) } else { Variants.empty() }
@@ -70,13 +98,8 @@ fn repeated_name(files: [cli.File]) -> Text? {
 
 fn summary(poem: Stored) -> Text {
   refrain = poem.usual_spelling() else return "no refrain"
-  "refrain in {poem.shortened_count()} lines: {refrain}"
-}
-
-fn kept_summary(poem: Stored) -> Text {
-  refrain = poem.usual_spelling() else panic("a poem is only kept for its refrain")
   count = poem.shortened_count()
-  "kept the stored refrain in {count} {if count == 1 { "line" } else { "lines" }}: {refrain}"
+  "refrain in {count} {if count == 1 { "line" } else { "lines" }}: {refrain}"
 }
 
 fn print_about(name: Str, report: Str) {
@@ -89,7 +112,7 @@ fn add_poem(folder: Archive, file: cli.File, listed: Variants, may_replace: Bool
   name = name_of(file)
   report = match folder.add(name, text, poem, may_replace) {
     :saved => summary(poem)
-    :kept(earlier) => kept_summary(earlier)
+    :kept(earlier) => "kept the stored {summary(earlier)}"
     :kept_added_fields => "kept the stored file, which has added fields"
     :kept_correction => "kept the correction"
   }
@@ -111,6 +134,23 @@ fn add_poems(folder: Archive, options: Options, listed: Variants) -> Bool {
   }
 
   is_complete
+}
+
+// Returns whether the poem was corrected.
+fn correct_poem(folder: Archive, name: Str, phrase: List<Text>?, listed: Variants) -> Bool {
+  poem = folder.correct(name, phrase, listed) catch e {
+    reason: LogLine = match e {
+      archive.Refusal(refusal) => refusal.message
+      archive.Unexpandable(_) | json.Error(_) => "its file is damaged: {e}"
+      else => "{e}"
+    }
+
+    Log.line("ghazal: {name} wasn't corrected: {reason}")
+    return false
+  }
+
+  print_about(name, "corrected, {summary(poem)}")
+  true
 }
 
 spec fn failed_to_load(name: Text) -> Bool {
@@ -211,7 +251,12 @@ fn main() -> u8 {
 
   folder = Archive.open(options.archive.path()) catch e { return io.report(2, "ghazal: {e}") }
 
-  are_all_stored = add_poems(folder, options, listed)
+  are_all_stored = if options.correct is some(name) {
+    correct_poem(folder, name, options.phrase(), listed)
+  } else {
+    add_poems(folder, options, listed)
+  }
+
   are_all_indexed = rebuild_index(folder, listed) catch e {
     return io.report(1, "ghazal: the index wasn't updated: {e}")
   }
