@@ -155,6 +155,13 @@ pub fn Archive.correct(self, name: Str, phrase: List<Text>?, listed: Variants) -
       }
   }
 
+  // What's saved is what the writer made of that text and this phrase.
+  claim before fields.corrected_file(file, poem) {
+    any writer.store_with(text, chosen, _) returned made {
+      made == poem and chosen == phrase and was_read_as(@path_of(name), file, text)
+    }
+  }
+
   // A correction that's refused saves nothing, and one that's reported was saved.
   claim io.save.calls.size <= 1
   claim succeeds == (io.save returned _)

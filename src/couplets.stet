@@ -24,6 +24,10 @@ pub fn Verse.of_line(position: Size, line: Str) -> Verse? {
     verse.position == position and words.are_words_of(line, verse.words)
   }
 
+  claim if result is none {
+    every at in 0..line.size { not words.is_letter_at(line, at) }
+  }
+
   found = words.split(line)
   if found.is_empty() { return none }
 

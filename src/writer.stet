@@ -91,30 +91,157 @@ pub fn store(text: Str, listed: Variants) -> Stored {
   Stored.new(lines, spans)
 }
 
+spec fn is_shortened(file: Stored, verse: Verse) -> Bool {
+  verse.position < file.lines.size and file.lines[verse.position] is :shortened(_)
+}
+
+// Whether this line opens a couplet whose second line is in full, though most are shortened.
+spec fn opens_departure(position: Int, file: Stored, poem: [Couplet]) -> Bool {
+  rhyme.is_most(poem.count(couplet => is_shortened(file, couplet.second)), poem.size)
+    and any couplet in poem {
+      couplet.first.position == position and not is_shortened(file, couplet.second)
+    }
+}
+
 // Stores a poem with a refrain that the user chose, which needs no rhyme or other sign. `phrase`
 // has its words' keys, or is none for no refrain.
 pub fn store_with(text: Str, phrase: List<Text>?, listed: Variants) -> Stored {
-  lines = text.split('\n').list()
-  chosen = phrase else return Stored.new(lines, Map())
-  var spans = spans_of_phrase(lines, chosen, listed)
-
-  // If few couplets close with it, they may have been misread, and so none is said to depart.
-  poem = couplets.find(lines)
-  departing = poem.filter(couplet => not spans.has(couplet.second.position))
-  if rhyme.is_pattern(poem.size - departing.size, poem.size) {
-    for couplet in departing { spans.swap_remove(couplet.first.position) }
+  claim result.lines.size == text.parts('\n').size
+  claim every i, line in text.parts('\n') {
+    stored.expands_to(result.lines[i], result.refrain, line)
   }
 
-  Stored.new(lines, spans)
+  // No word is ever cut in two, and no line is all refrain.
+  claim every i, line in text.parts('\n') {
+    if result.lines[i] is :shortened(short) {
+      is_closing_words(line, short.before.size, line.size - short.after.size)
+    }
+  }
+
+  claim if phrase is none {
+    every line in result.lines { line is :full(_) }
+  }
+
+  // Each line that ends in the phrase is cut just there, unless it opens a couplet that departs
+  // from most. No other line is cut.
+  claim if phrase is some(chosen) {
+    if couplets.find(text.split('\n').list()) returns poem {
+      every i, line in text.split('\n').list() {
+        if Verse.of_line(i, line) returns found {
+          if found is some(verse) {
+            is_cut_from(
+              result,
+              verse,
+              if opens_departure(i, result, poem) {
+                none
+              } else {
+                refrain.phrase_start(verse, chosen, listed)
+              },
+            )
+          } else {
+            result.lines[i] is :full(_)
+          }
+        }
+      }
+    }
+  }
+
+  // If most couplets close with the refrain, one that doesn't is kept in full.
+  claim if couplets.find(text.split('\n').list()) returns poem {
+    if rhyme.is_most(poem.count(couplet => is_shortened(result, couplet.second)), poem.size) {
+      every couplet in poem {
+        is_shortened(result, couplet.second) or not is_shortened(result, couplet.first)
+      }
+    }
+  }
+
+  // No spelling is stored twice.
+  claim every i in 0..result.refrain.size {
+    every j in 0..i { result.refrain[i] != result.refrain[j] }
+  }
+
+  lines = text.split('\n').list()
+  chosen = phrase else return Stored.new(lines, Map())
+  poem = couplets.find(lines)
+  all = spans_of_phrase(lines, chosen, listed)
+  file = Stored.new(lines, without_departures(all, poem))
+  prove every couplet in poem { not departs_at(couplet.second.position, all, poem) }
+  prove every couplet in poem {
+    is_shortened(file, couplet.second) == all.has(couplet.second.position)
+  }
+
+  prove poem.count(couplet => is_shortened(file, couplet.second))
+    == poem.count(couplet => all.has(couplet.second.position))
+  file
+}
+
+// Takes out the first line of each couplet whose second has no span. If few couplets close with the
+// refrain, they may have been misread, and so none is taken to depart.
+fn without_departures(spans: Map<Int, Span>, poem: [Couplet]) -> Map<Int, Span> {
+  spec is_usual =
+    rhyme.is_most(poem.count(couplet => spans.has(couplet.second.position)), poem.size)
+  claim every position: Int {
+    result.get(position)
+      == if is_usual and departs_at(position, spans, poem) { none } else { spans.get(position) }
+  }
+
+  var kept = copy spans
+  closed = poem.count(couplet => spans.has(couplet.second.position))
+  if not rhyme.is_pattern(closed, poem.size) { return kept }
+  for at, couplet in poem {
+    invariant every position: Int {
+      kept.get(position)
+        == if departs_at(position, spans, poem[..at]) { none } else { spans.get(position) }
+    }
+
+    if not spans.has(couplet.second.position) { kept.swap_remove(couplet.first.position) }
+  }
+
+  kept
+}
+
+spec fn departs_at(position: Int, spans: Map<Int, Span>, poem: [Couplet]) -> Bool {
+  any couplet in poem {
+    couplet.first.position == position and not spans.has(couplet.second.position)
+  }
 }
 
 // Where `phrase` is in each line that ends in it, whether or not that line is in a couplet.
 fn spans_of_phrase(lines: [Str], phrase: [Text], listed: Variants) -> Map<Int, Span> {
+  claim every position, span in result {
+    0 <= position < lines.size and is_closing_words(lines[position], span.start, span.end)
+  }
+
+  claim every position, line in lines {
+    if Verse.of_line(position, line) returns found {
+      if found is some(verse) {
+        has_span_from(result, verse, refrain.phrase_start(verse, phrase, listed))
+      } else {
+        not result.has(position)
+      }
+    }
+  }
+
   pattern = listed.pattern(phrase)
   var spans = Map<Int, Span>()
   for position, line in lines {
+    invariant every done, span in spans {
+      0 <= done < position and is_closing_words(lines[done], span.start, span.end)
+    }
+
+    invariant every done in 0..position {
+      if Verse.of_line(done, lines[done]) returns found {
+        if found is some(verse) {
+          has_span_from(spans, verse, refrain.phrase_start(verse, phrase, listed))
+        } else {
+          not spans.has(done)
+        }
+      }
+    }
+
     verse = Verse.of_line(position, line) else continue
     start = refrain.start_of(pattern, verse, proof_only(phrase), proof_only(listed)) else continue
+    proof cuts_are_whole(lines, verse)
     spans[position] = span_from(start, verse)
   }
 
