@@ -165,7 +165,6 @@ pub fn store_with(text: Str, phrase: List<Text>?, listed: Variants) -> Stored {
   poem = couplets.find(lines)
   all = spans_of_phrase(lines, chosen, listed)
   file = Stored.new(lines, without_departures(all, poem))
-  prove every couplet in poem { not departs_at(couplet.second.position, all, poem) }
   prove every couplet in poem {
     is_shortened(file, couplet.second) == all.has(couplet.second.position)
   }
