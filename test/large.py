@@ -66,3 +66,28 @@ printed = subprocess.run(command, check=True, stdout=subprocess.PIPE).stdout
 assert printed.count(b"which has added fields") == len(poems)
 for path, contents in stored.items():
     assert path.read_bytes() == contents, path
+
+# Each poem that had no refrain now has one in its last line alone, so its other couplets depart.
+command = [os.environ["PROGRAM"], "archive", "--variants", "list"]
+before = {path: (path.read_bytes(), path.stat().st_mtime_ns) for path in Path("archive").iterdir()}
+printed = subprocess.run([*command, "--review"], check=True, stdout=subprocess.PIPE).stdout
+assert printed.count(b" departs: ") == 500 * 8 + 2999
+assert printed.endswith(b"reviewed 2,003 poems, 501 in doubt\n")
+assert before == {path: (path.read_bytes(), path.stat().st_mtime_ns) for path in Path("archive").iterdir()}
+
+# The long poems lose a word of their refrains, and keep a field that's added to each shortened line.
+for name in "long", "long-refrain":
+    text, refrain = poems[name]
+    first, rest = refrain.split(" ", 1)
+    path = Path(f"archive/{name}.ghazal.json")
+    poem = json.loads(path.read_bytes())
+    shortened = [line for line in poem["lines"] if isinstance(line, dict)]
+    for number, line in enumerate(shortened):
+        line["note"] = [number, 10**30, "\ud83d"]
+    path.write_bytes(json.dumps(poem).encode())
+
+    subprocess.run([*command, "--correct", name, "--refrain", rest], check=True, stdout=subprocess.DEVNULL)
+    for line in shortened:
+        line["before"] += f"{first} "
+    assert json.loads(path.read_bytes()) == {**poem, "corrected": True, "refrain": [rest]}, name
+    assert expand(path.read_bytes()) == text, name
