@@ -14,11 +14,11 @@ Building needs Python 3.11 and a C compiler. Keep the program beside the folder 
     indexed 3 poems, 2 with a refrain
 
 - **A poem** is a UTF-8 file, in Urdu, Devanagari or Roman script, with two lines for each couplet. Blank lines between couplets are optional, but a title needs one after it, as does a poet's name under it. NAME.txt is stored as NAME.ghazal.json. A different text with that name is refused, unless you pass `--replace`.
-- **A poem that you supply again** is left byte for byte if any word would drop out of its stored refrain, in any line. The run prints `NAME: kept the stored refrain in N lines: REFRAIN`, which is no failure. Otherwise whatever is found now is stored, unless the file has added fields. With `--replace`, it always is. A stored poem doesn't say who chose its refrain, so a hand-entered one can still be lengthened, or found in more lines.
-- **A field that you add** to a stored file, such as `"poet"` at the top or `"note"` in a line, makes a run leave that file byte for byte. If you supply the poem again, the run prints `NAME: kept the stored file, which has added fields`, which is no failure, and indexes it as it's stored. `--replace` stores it afresh, without those fields.
+- **A poem that you supply again** is left byte for byte if any word would drop out of its stored refrain, in any line. The run prints `NAME: kept the stored refrain in N lines: REFRAIN`, which is no failure. Otherwise whatever is found now is stored, unless the file has added fields. With `--replace`, it always is, unless you've corrected the poem. The old writer's files don't say who chose their refrain, so one that was entered there can still be lengthened, or found in more lines.
+- **A field that you add** to a stored file, such as `"poet"` at the top or `"note"` in a line, makes a run leave that file byte for byte, unless it corrects that poem. If you supply the poem again, the run prints `NAME: kept the stored file, which has added fields`, which is no failure, and indexes it as it's stored. `--replace` stores it afresh, without those fields, unless it's the text of a corrected poem.
 - **The variants** are lines such as `hai = hay = he`. A spelling may have several words, and `#` starts a comment.
-- **The index,** refrain-index.csv, lists the poems by refrain and written rhyme ending, as in `ki si hai,ab,hasti`. Refrains that differ only in spaces or hyphens are shown in the form that most of their poems have. Each run rebuilds it from the whole folder, including the old writer's files, so pass the same variants each time. With no poems, that's all that a run does.
-- **The exit code** is 1 if some poem couldn't be stored or indexed, though the others were, and 2 if the run couldn't start.
+- **The index,** refrain-index.csv, lists the poems by refrain and written rhyme ending, as in `ki si hai,ab,hasti`. Refrains that differ only in spaces or hyphens are shown in the form that most of their poems have. Each run but a review rebuilds it from the whole folder, including the old writer's files, so pass the same variants each time. With no poems, that's all that a run does.
+- **The exit code** is 1 if some poem couldn't be stored, corrected, reviewed or indexed, though the others were, and 2 if the run couldn't start.
 
 The old module, legacy/ghazal_store.py, describes the file format. It expands a poem, or stores one with a refrain that you type:
 
@@ -27,9 +27,38 @@ The old module, legacy/ghazal_store.py, describes the file format. It expands a 
 
 NOTES.md says exactly what counts as a refrain.
 
+## Reviewing and correcting
+
+This poem's title has no blank line after it, so its refrain is missed. A review shows that, and a correction mends it for good:
+
+    $ tmp/main tmp/archive samples/doubtful/umeed.txt --variants samples/spellings.list
+    umeed: no refrain
+    indexed 4 poems, 2 with a refrain
+    $ tmp/main tmp/archive --review --variants samples/spellings.list
+    umeed: no refrain, but 3 of 5 lines end in: aati
+    reviewed 4 poems, 1 in doubt
+    $ tmp/main tmp/archive --correct umeed --refrain "nahin aati" --variants samples/spellings.list
+    umeed: corrected, refrain in 3 lines: nahin aati
+    indexed 4 poems, 3 with a refrain
+    $ tmp/main tmp/archive samples/doubtful/umeed.txt --replace --variants samples/spellings.list
+    umeed: kept the correction
+    indexed 4 poems, 3 with a refrain
+
+- **`--review`** writes nothing, and needs an archive that exists. It prints these doubts in order of name, about the poems that you haven't corrected:
+  - `no refrain, but 4 of 7 lines end in: hai`, which counts the lines that have a word
+  - `before the refrain, 3 of 5 lines have: kya`, which counts the shortened lines, and may mean that the refrain is too short
+  - `line 8 departs: TEXT`, for each couplet whose second line is in full though the poem has a refrain
+
+  The first two name the commonest word, if it's in at least two of those lines and more than a third. Words that differ only in listed variants or optional marks count as one. A tie goes to the first, and it's shown as first written.
+- **`--correct NAME --refrain WORDS`** shortens each line that ends in WORDS, as whole words with a word before them. It needs no rhyme, and one line is enough. But if WORDS close at least two couplets, and more than half, a couplet whose second line lacks them stays in full. With **`--no-refrain`** instead, every line goes in full. You can correct a poem again, or confirm what it has. The file gains `"corrected": true`, and keeps your added fields.
+- **A correction is refused,** and the file left as it is, if the poem is absent or damaged, if no line ends in WORDS, or if an added field can't be kept, as in a line that would now be in full.
+- **A corrected poem that you supply again** is left byte for byte, even with `--replace`. A different text with `--replace` is stored afresh, uncorrected.
+
+`--review` and `--correct` take `--variants`, but no poems, no `--replace` and not each other.
+
 ## Limits
 
-A refrain is judged from the writing alone, and a run gives no warning of these mistakes.
+A refrain is judged from the writing alone, and storing a poem gives no warning of these mistakes. A review shows many of them, but not the first.
 - **A rhyme word that's used again can be taken for a refrain.** Couplets in `mera dil` and `tera dil` get the refrain `dil`, unless the poem's other rhymes show that it's only a rhyme. An opening couplet in `manzil` and `mehfil` always does, but one in `sangdil` and `mehfil` may not.
 - **A refrain that's typed onto its rhyme word can be found too short.** If about half the couplets are typed like `dawakya hai`, the poem gets the refrain `hai`, and not `kya hai`.
 - **Some layouts can lose a poem its refrain, or give it a wrong one:**
@@ -39,27 +68,32 @@ A refrain is judged from the writing alone, and a run gives no warning of these 
   - a missing line, if the poem is double-spaced or has no blank lines between its couplets
   - a double-spaced poem whose title is taken for its first line, or the other way round
 
-The poem's text is exact all the same. To take a wrong refrain out of a stored poem, you need `--replace`.
+The poem's text is exact all the same. To mend a wrong refrain, use `--correct`.
 
 ## What you can rely on
 
 **Proved,** with where each proof stops
 - **The text.** Each line of a poem's stored form expands to exactly the line that was supplied, and none is added or lost. No spelling of a refrain is stored twice. Writing that form as JSON is checked on every run.
 - **Whole words.** A refrain never starts or ends inside a word. It has a word before it, and no letter after it. A verse number, as in `hai(1)`, isn't part of a word. Which characters are letters or digits, and which end a word, is only tested.
-- **One refrain.** Every cut in a poem is a spelling of one phrase, apart from spacing and your variants, and comes after the written rhyme if the poem has one. Each couplet that ends that way is cut, and so is its first line if that does too. Every other line is kept in full. Pairing the lines into couplets, reading your list of variants, and which marks a rhyme ignores are only tested.
-- **No refrain without a sign.** A refrain either follows a written rhyme in most couplets, or is in both lines of the opening one. If none is found, none is stored. Which phrase wins, that one is found when it should be, and the other rules in NOTES.md against mistaking a rhyme for a refrain are only tested.
+- **One refrain.** Every cut in a poem whose refrain is found for you is a spelling of one phrase, apart from spacing and your variants, and comes after the written rhyme if the poem has one. Each couplet that ends that way is cut, and so is its first line if that does too. Every other line is kept in full. Pairing the lines into couplets, reading your list of variants, and which marks a rhyme ignores are only tested.
+- **No refrain without a sign.** A refrain that's found for you either follows a written rhyme in most couplets, or is in both lines of the opening one. If none is found, none is stored. Which phrase wins, that one is found when it should be, and the other rules in NOTES.md against mistaking a rhyme for a refrain are only tested.
 - **The opening couplet's rhyme.** If the opening couplet ends in two different words, and neither line ends in the letters of a newly found refrain, that refrain never rhymes with both, as `dil` does with `manzil` and `mehfil`. That goes for each spelling that's stored. Which words count as the same is only tested.
-- **What's saved.** A poem is only saved as what the writer made of a file on the command line, under that file's name, which no other file in the run has. Nothing else is saved but the index, and the program removes no file. Turning a file's name into a poem's name, and that into a path, is only tested, as is that no save follows a link to another poem.
+- **A correction** shortens just the lines that end in your words, apart from spacing and your variants, and keeps in full a couplet that departs from most. With `--no-refrain`, it shortens none. The proofs of the text and of whole words cover it too. Pairing the couplets, and refusing words that no line ends in, are only tested.
+- **A review** saves no file and makes no folder.
+- **What's saved.** A poem is only saved as what the writer made of a file on the command line, under that file's name, which no other file in the run has, or else as a correction of the poem that `--correct` names. Nothing else is saved but the index, and the program removes no file. Turning a file's name into a poem's name, and that into a path, is only tested, as is that no save follows a link to another poem.
 - **The index** has one row for each poem's file in the folder. A poem is only left out if its own file failed to load. The refrain and the rhyme ending in a row, the order of the rows, and writing them as CSV are only tested.
 
 **Checked on every run,** with a proof that the check can't be skipped
-- The old reader has expanded a file's exact bytes to the supplied text before it's saved.
+- The old reader has expanded a file's exact bytes to the supplied text before it's saved. For a correction, that's the text that it gave for the file being corrected.
+- Even with `--replace`, a supplied poem isn't saved over a file in which a correction of that text was found, or over one that the disk failed to read. Finding the mark and comparing the text are only tested.
 - A newly found refrain closes at least two couplets, and more than half of them.
 - Without `--replace`, the file that's about to be saved is read first. The save only goes ahead if it was missing, or if it has the same text, no added field was found in it, and every letter of its refrain is still refrain in the new form. That comparison is proved too, and only keeps the stored poem if some of its refrain would go. Reading the options and the stored JSON is only tested, and that includes finding added fields. Another program that writes the file between that read and the save isn't noticed.
 
 **Only tested**
 - Which refrain is found, and that a poem without one gets none. These are judged from the writing alone. The search is compared with a plain one on generated poems.
 - That a good poem is accepted and indexed, that a damaged file is reported, and the exit codes.
+- Which doubts a review prints. They're compared with a plain reading of the rules on generated poems.
+- That a correction writes the mark, and keeps each added field or is refused. This is tested with drawn names, values and places.
 - That punctuation or a verse number may move out of a stored refrain.
 - The Python module.
 - Two runs at once take turns, and a crash leaves each poem old or new. The index may then be behind until the next run.
