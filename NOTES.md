@@ -20,14 +20,14 @@
 
 ## Other rules
 - A refrain is only found if it closes at least two couplets, and more than half of them.
-- A couplet that has the refrain but not the written rhyme departs from the pattern. That includes a rhyme for the ear alone, such as ہ among words in ا.
-- A refrain needs a word before it in each line, and a sign that it isn't chance. Either both lines of the opening couplet have it after different words, or a written rhyme comes before it in most couplets.
+- Except in a correction, a couplet that has the refrain but not the written rhyme departs from the pattern. That includes a rhyme for the ear alone, such as ہ among words in ا.
+- A refrain needs a word before it in each line. One that's found also needs a sign that it isn't chance. Either both lines of the opening couplet have it after different words, or a written rhyme comes before it in most couplets.
 - If only the rhyme shows it, it must follow more different words than the poem has line endings that rhyme with it, counting itself. Otherwise it's taken for a rhyme word that's used again.
 - A phrase is only a rhyme, however many couplets it closes, if the opening couplet's lines end in two different words that both rhyme with its last word, and neither line ends in it, in any listed spelling, even typed onto the word before. If the poem spells the phrase in several ways, it's enough that one of those rhymes.
 - Two words that differ only in listed variants or optional marks count as one word before a refrain, and when the opening couplet's last words are compared with each other.
 - Of several possible refrains, the one that follows the most different words wins. A tie goes to the one in both lines of the opening couplet, then to one with a written rhyme, then to the one that closes more couplets, then to the longer in bytes, and last to the one that's met first.
 - Words rhyme in writing if they end in the same letter, ignoring Urdu's optional marks, which are all but madda and hamza. Variants don't apply to this. If a poem has no written rhyme, the refrain alone is its pattern.
-- A couplet's first line is only shortened if both of its lines follow the pattern.
+- A couplet's first line is only shortened if both of its lines follow the pattern, except in a correction whose words don't close most couplets.
 - A word ends at any whitespace, or at sentence punctuation such as ، or ؟. A hyphen, an apostrophe, a Roman full stop or a zero-width character doesn't end one, so a refrain that's joined to its rhyme word stays in full.
 - Spaces, hyphens, zero-width characters, tatweel, punctuation around words, verse numbers and Unicode composition don't affect a match. Case, vowel marks and Arabic forms of Urdu letters do, so list those as variants. A digit that touches a word's letters, as in `hai2`, is part of the word, unless it's raised, as in `hai²`.
 - Variants apply to whole words. One that's joined to another word of the refrain only matches if the opening line or some couplet's second line has those words apart. Lines of the list that share a spelling are merged.

@@ -58,7 +58,7 @@ This poem's title has no blank line after it, so its refrain is missed. A review
 
 ## Limits
 
-A refrain is judged from the writing alone, and storing a poem gives no warning of these mistakes. A review shows many of them, but not the first.
+A refrain is judged from the writing alone, and storing a poem gives no warning of these mistakes. A review shows many of them, but can't doubt a rhyme word that closes every couplet after different words.
 - **A rhyme word that's used again can be taken for a refrain.** Couplets in `mera dil` and `tera dil` get the refrain `dil`, unless the poem's other rhymes show that it's only a rhyme. An opening couplet in `manzil` and `mehfil` always does, but one in `sangdil` and `mehfil` may not.
 - **A refrain that's typed onto its rhyme word can be found too short.** If about half the couplets are typed like `dawakya hai`, the poem gets the refrain `hai`, and not `kya hai`.
 - **Some layouts can lose a poem its refrain, or give it a wrong one:**
@@ -79,7 +79,7 @@ The poem's text is exact all the same. To mend a wrong refrain, use `--correct`.
 - **No refrain without a sign.** A refrain that's found for you either follows a written rhyme in most couplets, or is in both lines of the opening one. If none is found, none is stored. Which phrase wins, that one is found when it should be, and the other rules in NOTES.md against mistaking a rhyme for a refrain are only tested.
 - **The opening couplet's rhyme.** If the opening couplet ends in two different words, and neither line ends in the letters of a newly found refrain, that refrain never rhymes with both, as `dil` does with `manzil` and `mehfil`. That goes for each spelling that's stored. Which words count as the same is only tested.
 - **A correction** shortens just the lines that end in your words, apart from spacing and your variants, and keeps in full a couplet that departs from most. With `--no-refrain`, it shortens none. The proofs of the text and of whole words cover it too. Pairing the couplets, and refusing words that no line ends in, are only tested.
-- **A review** saves no file and makes no folder.
+- **A review** saves no file and makes no folder. That taking its turn with other runs makes no file either is only tested.
 - **What's saved.** A poem is only saved as what the writer made of a file on the command line, under that file's name, which no other file in the run has, or else as a correction of the poem that `--correct` names. Nothing else is saved but the index, and the program removes no file. Turning a file's name into a poem's name, and that into a path, is only tested, as is that no save follows a link to another poem.
 - **The index** has one row for each poem's file in the folder. A poem is only left out if its own file failed to load. The refrain and the rhyme ending in a row, the order of the rows, and writing them as CSV are only tested.
 
@@ -87,7 +87,7 @@ The poem's text is exact all the same. To mend a wrong refrain, use `--correct`.
 - The old reader has expanded a file's exact bytes to the supplied text before it's saved. For a correction, that's the text that it gave for the file being corrected.
 - Even with `--replace`, a supplied poem isn't saved over a file in which a correction of that text was found, or over one that the disk failed to read. Finding the mark and comparing the text are only tested.
 - A newly found refrain closes at least two couplets, and more than half of them.
-- Without `--replace`, the file that's about to be saved is read first. The save only goes ahead if it was missing, or if it has the same text, no added field was found in it, and every letter of its refrain is still refrain in the new form. That comparison is proved too, and only keeps the stored poem if some of its refrain would go. Reading the options and the stored JSON is only tested, and that includes finding added fields. Another program that writes the file between that read and the save isn't noticed.
+- Without `--replace`, the file that a supplied poem is about to be saved over is read first. The save only goes ahead if it was missing, or if it has the same text, no added field was found in it, and every letter of its refrain is still refrain in the new form. That comparison is proved too, and only keeps the stored poem if some of its refrain would go. Reading the options and the stored JSON is only tested, and that includes finding added fields. Another program that writes the file between that read and the save isn't noticed.
 
 **Only tested**
 - Which refrain is found, and that a poem without one gets none. These are judged from the writing alone. The search is compared with a plain one on generated poems.
