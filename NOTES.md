@@ -1,7 +1,7 @@
 # Notes
 
 ## Open questions
-- Should `--replace` overwrite a corrected file that has since been damaged, if I supply the same text? For now it's kept so long as this program or the old reader still gets that text from it, as when an editor has added a byte-order mark. It's reported until I mend or remove it. Any other damaged file is replaced.
+- Should a refresh update a file that has added fields, and carry them over as a correction does? For now it leaves that file byte for byte, as supplying the poem again does, and says so. So a poem with a `"poet"` only takes up a new spelling through `--correct`, or loses the field through `--replace`.
 
 ## Rules that must always hold
 1. My poem expands to exactly the text that I supplied, with its own spellings and spacing.
@@ -17,6 +17,8 @@
 11. My correction stays until I correct that poem again, or replace it with a different text.
 12. A correction never changes a poem's text, and the old reader checks it before it's saved.
 13. A review writes nothing.
+14. A refresh never changes a poem's text, and the old reader checks each file before it's saved.
+15. A second refresh with the same variants changes nothing.
 
 ## Other rules
 - A refrain is only found if it closes at least two couplets, and more than half of them.
@@ -47,5 +49,8 @@
 - In a correction, variants apply to the words as I type them. With `kya = kia`, `--refrain "kya hai"` matches `kiahai`, but `--refrain kyahai` doesn't match `kia hai`. A line that's in no couplet, such as a title, is shortened like any other.
 - `"corrected"` is an added field if it's in a line, or has any value but `true`. At the top of the file, such a field can't be kept beside the mark, so a correction is refused.
 - A correction lays the file out afresh, with the mark first. Added fields keep their order, and are copied just as they're written.
-- Correcting a poem in a missing archive makes the folder and its index, as any run but a review does. The poem is refused as absent.
+- Correcting a poem in a missing archive makes the folder and its index, as any run but a review or a refresh does. The poem is refused as absent.
 - `--replace` doesn't overwrite a file that the disk fails to read, since it may hold a correction.
+- If a corrected file has since been damaged, and I supply the same text, `--replace` keeps it so long as this program or the old reader still gets that text from it, as when an editor has added a byte-order mark. It's reported until I mend or remove it. Any other damaged file is replaced.
+- Rules 8, 10 and 11 outrank a refresh. It leaves a file byte for byte if it's corrected, has added fields, or would lose a word of its refrain in any line, even if other lines would gain. That poem counts as refreshed but not changed, which is no failure. If it isn't corrected and would otherwise have changed, the reason goes to standard error, each time.
+- A poem that a refresh can't read or save is treated like a damaged one: it's reported and not counted, and the exit code is 1.
