@@ -1,5 +1,5 @@
-// The folder of stored poems. Every poem goes in through `Archive.add`, and is only changed by that
-// or `Archive.correct`.
+// The folder of stored poems. Every poem goes in through `Archive.add`, and is only changed by
+// that, `Archive.correct` or `Archive.refresh`.
 import glue
 import io
 import json
@@ -179,6 +179,27 @@ pub fn Archive.correct(self, name: Str, phrase: List<Text>?, listed: Variants) -
   if not reads_as(corrected, text) { fail Refusal.misread }
   io.save(@path_of(name), corrected)
   poem
+}
+
+// A poem is only `kept` if what's found now differs from what's stored.
+pub type Refreshed = changed(Stored) | unchanged | kept(Stored) | kept_added_fields
+
+// Finds an uncorrected poem's refrain afresh, and saves it unless the stored file has more to keep.
+pub fn Archive.refresh(self, name: Str, listed: Variants) -> Refreshed {
+  file = io.read_text(@path_of(name))
+  earlier = decode_for_both(file)
+  if fields.is_corrected(file) { return :unchanged }
+
+  text = earlier.text()
+  poem = writer.store(text, listed)
+  if comparison.have_same_refrain(earlier, poem) { return :unchanged }
+  if fields.has_added_fields(file) { return :kept_added_fields }
+  if comparison.loses_refrain_word(earlier, poem) { return :kept(earlier) }
+
+  encoded = poem.encode()
+  if not reads_as(file, text) or not reads_as(encoded, text) { fail Refusal.misread }
+  io.save(@path_of(name), encoded)
+  :changed(poem)
 }
 
 // The names of the stored poems, in order.

@@ -173,3 +173,68 @@ test "a correction isn't replaced by its own text, whatever the disk fails to do
 
   expect io.read_text("out/a.ghazal.json") == file
 }
+
+const two_spellings = "hua kya hai\ndawa kya hai\nbezar\nmajra kia hai"
+
+fn refresh_file(file: Str) -> Refreshed {
+  folder = Archive.open("out")
+  io.save("out/a.ghazal.json", file)
+  folder.refresh("a", Variants.parse("kya = kia"))
+}
+
+test "a refresh stores a refrain that's new, longer or in more lines, and only once" {
+  spellings: List<Text> = each([], ["hai"], ["kya hai"])
+  earlier = OldArchive.store(two_spellings, spellings)
+  expected = OldArchive.store(two_spellings, ["kya hai", "kia hai"]) + "\n"
+  expect refresh_file(earlier) == :changed(Stored.decode(expected))
+  expect io.read_text("out/a.ghazal.json") == expected
+  expect refresh_file(expected) is :unchanged
+}
+
+test "a refresh leaves a file that shortens the same words, however it's written" {
+  usual = OldArchive.store(two_spellings, ["kya hai", "kia hai"])
+  file = each(
+    usual,
+    OldArchive.store(two_spellings, ["kia hai", "kya hai"]),
+    usual.replace("\n", "\r\n\t"),
+    usual.replace(`"kia hai"`, `" kia hai", "unused"`).replace("majra ", "majra"),
+    usual.replace("\"bezar\",", "").replace("majra", `bezar\nmajra`),
+    usual.replace("\n}", `, "poet": "Ghalib"}`),
+  )
+  expect OldArchive.expand(file) == two_spellings
+  expect refresh_file(file) is :unchanged
+  expect io.read_text("out/a.ghazal.json") == file
+}
+
+test "a refresh doesn't take the refrain out of one line to lengthen it in the others" {
+  file = OldArchive.store("{two_spellings}\nzaban\nwo nahin hai", ["hai"])
+  expect refresh_file(file) == :kept(Stored.decode(file))
+  expect io.read_text("out/a.ghazal.json") == file
+}
+
+test "a refresh leaves a file with any added field" (
+  place: Place,
+  name: List<(u8, u8)>,
+  value: Value,
+) {
+  file = OldArchive.store("{two_spellings}?", ["kya hai", "hai"])
+    .replace(place.at, "{json_of(:string(name))}: {json_of(value)}, {place.at}")
+  expect refresh_file(file) is :kept_added_fields
+  expect io.read_text("out/a.ghazal.json") == file
+}
+
+test "a refresh leaves a correction, even one that it could lengthen" {
+  spellings: List<Text> = each([], ["hai"])
+  poem = Stored.decode(OldArchive.store(two_spellings, spellings))
+  file = fields.corrected_file(poem.encode(), poem)
+  expect refresh_file(file) is :unchanged
+  expect io.read_text("out/a.ghazal.json") == file
+}
+
+test "a refresh isn't saved if the old reader gives another text for either file" {
+  file = OldArchive.store(two_spellings, [])
+  if each(true, false) { OldArchive.expand.answer_next(two_spellings) }
+  OldArchive.expand.answer_next("another text")
+  expect refresh_file(file) fails Refusal.misread
+  expect io.read_text("out/a.ghazal.json") == file
+}

@@ -54,6 +54,12 @@ pub fn loses_refrain_word(earlier: Stored, later: Stored) -> Bool {
   cuts(earlier).any(cut => not is_within(cut, kept))
 }
 
+// Whether both have the same words as refrain, in the same places. The spaces and punctuation
+// around those words may be on either side of a cut.
+pub fn have_same_refrain(one: Stored, other: Stored) -> Bool {
+  not loses_refrain_word(one, other) and not loses_refrain_word(other, one)
+}
+
 // Whether all the words of `cut` are among these bytes.
 fn is_within(cut: Cut, bytes: Set<Int>) -> Bool {
   claim if result {

@@ -19,3 +19,16 @@ test loses {
   "dawa [ “kya hai”]", "dawa  “[kya hai]”" => false
   "दवा [क्या है। (१)]", "दवा [क्या है]। (१)"   => false
 }
+
+fn are_same(one: Str, other: Str) -> Bool {
+  have_same_refrain(from_marked(one), from_marked(other))
+}
+
+test are_same {
+  "dawa [kya hai]", "dawa [kya hai]"       => true
+  "dawa [ “kya hai”]", "dawa  “[kya hai]”" => true
+  "dawa [hai] (1)", "dawa [hai (1)]"       => true
+  "dawa [kya hai]", "dawa kya [hai]"       => false
+  "dawa kya [hai]", "dawa [kya hai]"       => false
+  "dawa [hai] hai", "dawa hai [hai]"       => false
+}
