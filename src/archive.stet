@@ -181,8 +181,8 @@ pub fn Archive.correct(self, name: Str, phrase: List<Text>?, listed: Variants) -
   poem
 }
 
-// A poem is only `kept` if what's found now differs from what's stored.
-pub type Refreshed = changed(Stored) | unchanged | kept(Stored) | kept_added_fields
+// A poem that's kept would otherwise have changed.
+pub type Refreshed = changed(Stored) | unchanged | kept_refrain | kept_added_fields
 
 // Finds an uncorrected poem's refrain afresh, and saves it unless the stored file has more to keep.
 pub fn Archive.refresh(self, name: Str, listed: Variants) -> Refreshed {
@@ -194,7 +194,7 @@ pub fn Archive.refresh(self, name: Str, listed: Variants) -> Refreshed {
   poem = writer.store(text, listed)
   if comparison.have_same_refrain(earlier, poem) { return :unchanged }
   if fields.has_added_fields(file) { return :kept_added_fields }
-  if comparison.loses_refrain_word(earlier, poem) { return :kept(earlier) }
+  if comparison.loses_refrain_word(earlier, poem) { return :kept_refrain }
 
   encoded = poem.encode()
   if not reads_as(file, text) or not reads_as(encoded, text) { fail Refusal.misread }

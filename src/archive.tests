@@ -208,7 +208,7 @@ test "a refresh leaves a file that shortens the same words, however it's written
 
 test "a refresh doesn't take the refrain out of one line to lengthen it in the others" {
   file = OldArchive.store("{two_spellings}\nzaban\nwo nahin hai", ["hai"])
-  expect refresh_file(file) == :kept(Stored.decode(file))
+  expect refresh_file(file) is :kept_refrain
   expect io.read_text("out/a.ghazal.json") == file
 }
 

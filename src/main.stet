@@ -1,6 +1,7 @@
 // ghazal [--variants FILE] [--replace] ARCHIVE [POEM...]
 // ghazal [--variants FILE] ARCHIVE --review
 // ghazal [--variants FILE] ARCHIVE --correct NAME (--refrain WORDS | --no-refrain)
+// ghazal [--variants FILE] ARCHIVE --refresh
 import cli
 import io
 import json
@@ -13,10 +14,10 @@ import ./variants { Variants }
 import ./words
 import ./writer
 
-// Nothing is saved but the index, and poems that have passed the checks in `Archive.add` or
-// `Archive.correct`. No file is removed or renamed.
+// Nothing is saved but the index, and poems that have passed the checks in `Archive.add`,
+// `Archive.correct` or `Archive.refresh`. No file is removed or renamed.
 claim never uses files except [files.read, io.make_folders, io.lock, io.save]
-claim never uses io.save except [Archive.add, Archive.correct, Archive.save_index]
+claim never uses io.save except [Archive.add, Archive.correct, Archive.refresh, Archive.save_index]
 
 // Each poem is what the writer made of a file on the command line, and goes under that file's name,
 // which no other file there has. It may only replace another if --replace was passed.
@@ -52,6 +53,7 @@ data Options {
   correct: Text?,       // set this stored poem's refrain, which later runs then keep
   refrain: Words?,      // the words that --correct sets
   no_refrain: Bool,     // have --correct put every line in full
+  refresh: Bool,        // find the stored poems' refrains afresh, with the variants given now
 }
   where not review or correct is none, "--review can't be used with --correct",
     (not review and correct is none) or (poems.is_empty() and not may_replace),
@@ -59,7 +61,9 @@ data Options {
     correct is none or (refrain is not none) != no_refrain,
     "--correct needs exactly one of --refrain and --no-refrain",
     correct is not none or (refrain is none and not no_refrain),
-    "--refrain and --no-refrain need --correct"
+    "--refrain and --no-refrain need --correct",
+    not refresh or (poems.is_empty() and not may_replace and not review and correct is none),
+    "--refresh can't be used with a POEM, --replace, --review or --correct"
 
 Options is cli.Cli {
   archive as "ARCHIVE",
@@ -76,6 +80,11 @@ fn Options.phrase(self) -> List<Text>? { @refrain.map(typed => words.keys(typed)
 
 fn read_variants(file: cli.File?) -> Variants {
   if file is some(list) { Variants.parse(io.read_text(list.path())) } else { Variants.empty() }
+}
+
+fn open_archive(options: Options) -> Archive {
+  path = options.archive.path()
+  if options.refresh { Archive.open_existing(path) } else { Archive.open(path) }
 }
 
 fn name_of(file: cli.File) -> Text {
@@ -151,6 +160,33 @@ fn correct_poem(folder: Archive, name: Str, phrase: List<Text>?, listed: Variant
 
   print_about(name, "corrected, {summary(poem)}")
   true
+}
+
+// Returns whether every stored poem was refreshed. One that isn't doesn't hold up the others.
+fn refresh_poems(folder: Archive, listed: Variants) -> Bool {
+  names = folder.names()
+  var refreshed = 0, changed = 0
+  for name in names {
+    outcome = folder.refresh(name, listed) catch e {
+      reason: LogLine = if e is archive.Refusal(refusal) { refusal.message } else { "{e}" }
+      Log.line("ghazal: the stored poem {name} wasn't refreshed: {reason}")
+      continue
+    }
+
+    refreshed += 1
+    match outcome {
+      :changed(poem) => {
+        changed += 1
+        print_about(name, summary(poem))
+      }
+      :unchanged => {}
+      :kept_refrain => Log.line("ghazal: {name}: kept the stored refrain, which would lose a word")
+      :kept_added_fields => Log.line("ghazal: {name}: kept the stored file, which has added fields")
+    }
+  }
+
+  Console.print("refreshed {refreshed.with_noun("poem", "poems")}, {changed} changed")
+  refreshed == names.size
 }
 
 spec fn failed_to_load(name: Text) -> Bool {
@@ -249,9 +285,11 @@ fn main() -> u8 {
     return if are_all_reviewed { 0 } else { 1 }
   }
 
-  folder = Archive.open(options.archive.path()) catch e { return io.report(2, "ghazal: {e}") }
+  folder = open_archive(options) catch e { return io.report(2, "ghazal: {e}") }
 
-  are_all_stored = if options.correct is some(name) {
+  are_all_stored = if options.refresh {
+    refresh_poems(folder, listed) catch e { return io.report(2, "ghazal: {e}") }
+  } else if options.correct is some(name) {
     correct_poem(folder, name, options.phrase(), listed)
   } else {
     add_poems(folder, options, listed)

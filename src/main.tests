@@ -607,6 +607,14 @@ test "options that don't go together write nothing" with scenarios {
     "--correct nadan --refrain ' ؟ (12) '",
     "a.txt --refrain hai",
     "--no-refrain",
+    "--refresh a.txt",
+    "--refresh --variants list a.txt",
+    "--refresh --replace",
+    "--refresh --review",
+    "--refresh --correct nadan --no-refrain",
+    "--refresh --refrain hai",
+    "--refresh --no-refrain",
+    "--refresh --variants x",
   ]
   with_tool(() => {
     file = store_by_hand("nadan", nadan, [])
@@ -811,5 +819,123 @@ test "whatever fails, a poem is corrected or as it was" with scenarios {
   with_tool(() => {
     _ = store_by_hand("nadan", nadan, [])
     check_all_or_nothing("out --correct nadan --refrain 'kya hai'", reads: ["out", "out --review"])
+  })
+}
+
+const spellings_of_hai = "hai = hay\nہے = ھے\n"
+const hasti_with_hay = "{hasti}\nbar bar us ke dar pe jata hun\nhalat ab iztirab ki si hay\n"
+
+const nadan_in_urdu = """
+  دل ناداں تجھے ہوا کیا ہے
+  آخر اس درد کی دوا کیا ہے
+
+  ہم ہیں مشتاق اور وہ بیزار
+  یا الٰہی یہ ماجرا کیا ھے؟
+
+  """
+
+const chiragh = """
+  phir chiragh-e-lala se raushan hue koh o daman
+  mujh ko phir naghmon pe uksane laga murgh-e-chaman
+
+  phul hain sahra mein ya pariyan qatar andar qatar
+  ude ude nile nile pile pile pairahan
+
+  """
+
+const umeed = """
+  koi umeed bar nahin aati
+  koi surat nazar nahin aati
+
+  maut ka ek din muayyan hai
+  neend kyun raat bhar nahin aati
+
+  """
+
+test "a refresh takes up a new spelling, and a second one changes nothing" with scenarios {
+  total = "indexed 3 poems, 2 with a refrain\n"
+  with_tool(() => {
+    write_file("nadan.txt", nadan_in_urdu)
+    write_file("hasti.txt", hasti_with_hay)
+    write_file("chiragh.txt", chiragh)
+    expect run_command("out nadan.txt hasti.txt chiragh.txt") == CommandResult {
+      stdout: "nadan: no refrain\nhasti: refrain in 3 lines: ki si hai\nchiragh: no refrain\n"
+        + "indexed 3 poems, 1 with a refrain\n",
+    }
+
+    write_file("list", spellings_of_hai)
+    expect run_command("out --refresh --variants list") == CommandResult {
+      stdout: "hasti: refrain in 4 lines: ki si hai\nnadan: refrain in 3 lines: کیا ہے\n"
+        + "refreshed 3 poems, 2 changed\n{total}",
+    }
+
+    expect expanded("hasti") == hasti_with_hay and expanded("nadan") == nadan_in_urdu
+    expect index_rows() == ["کیا ہے,ا,nadan", "ki si hai,ab,hasti", ",an,chiragh"]
+    expect run_command("out --refresh --variants list")
+      == CommandResult { stdout: "refreshed 3 poems, 0 changed\n{total}" }
+    expect run_command("out --review --variants list")
+      == CommandResult { stdout: "reviewed 3 poems, 0 in doubt\n" }
+  })
+}
+
+test "a refresh covers the old writer's files, and goes past a damaged one" with scenarios {
+  damaged = each("\{", "\u{feff}{OldArchive.store(umeed, [])}", with_mark(`{"format": 2}`))
+  with_tool(() => {
+    write_file("list", spellings_of_hai)
+    write_file("out/broken.ghazal.json", damaged)
+    _ = store_by_hand("umeed", umeed, ["aati"])
+    same = store_by_hand("hasti", hasti_with_hay, ["ki si hay", "ki si hai"])
+    run = run_command("out --refresh --variants list")
+    expect run.exit_code == 1 and run.stderr.contains("poem broken wasn't refreshed")
+    expect run.stdout == """
+      umeed: refrain in 3 lines: nahin aati
+      refreshed 2 poems, 1 changed
+      indexed 2 poems, 2 with a refrain
+
+      """
+
+    expect read_file("out/broken.ghazal.json") == damaged
+    expect read_file("out/hasti.ghazal.json") == same and expanded("umeed") == umeed
+  })
+}
+
+test "a refresh needs no variants, and no source file" with scenarios {
+  with_tool(() => {
+    write_file("out/umeed.ghazal.json", OldArchive.store(umeed, []))
+    expect run_command("out --refresh") == CommandResult {
+      stdout: "umeed: refrain in 3 lines: nahin aati\nrefreshed 1 poem, 1 changed\n"
+        + "indexed 1 poem, 1 with a refrain\n",
+    }
+  })
+}
+
+test "a refresh counts the poems that it has to keep, and says why on the side" with scenarios {
+  short = OldArchive.store(umeed, ["aati"])
+  files: List<(Text, Text)> = [
+    ("corrected", with_mark(short)),
+    ("entered", OldArchive.store(lone_couplet, ["ki si hai"])),
+    ("poet", short.replace("\n}", `, "poet": "Ghalib"}`)),
+  ]
+  with_tool(() => {
+    for (name, file) in files { write_file("out/{name}.ghazal.json", file) }
+    expect run_command("out --refresh") == CommandResult {
+      stdout: "refreshed 3 poems, 0 changed\nindexed 3 poems, 3 with a refrain\n",
+      stderr: """
+        ghazal: entered: kept the stored refrain, which would lose a word
+        ghazal: poet: kept the stored file, which has added fields
+
+        """,
+    }
+
+    for (name, file) in files { expect read_file("out/{name}.ghazal.json") == file }
+  })
+}
+
+test "a refresh doesn't make a missing archive" with scenarios {
+  with_tool(() => {
+    for folder in ["missing", "missing", "a.txt"] {
+      run = run_command("{folder} --refresh")
+      expect run.exit_code == 2 and run.stdout == "" and run.stderr.contains(folder)
+    }
   })
 }
