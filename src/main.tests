@@ -939,3 +939,57 @@ test "a refresh doesn't make a missing archive" with scenarios {
     }
   })
 }
+
+test "a refresh stores a poem just if its refrain gains words and loses none" (
+  endings: Endings,
+  is_listed_first: Bool,
+) with scenarios {
+  set_time_limit(120s)
+  lines = endings + [:usual, :usual, :usual]
+  text = List.filled_by(lines.size, at => "wo {"b".repeat(at + 1)}{lines[at].text}").join("\n")
+  entered = each("", "hai", "kya hai", "kya hai,kia hai", " kya hai,kya hai")
+  spellings = entered.split(',').filter(typed => typed != "" and text.contains(" {typed}"))
+
+  with_tool(() => {
+    var expected = store_by_hand("one", text, spellings.map(typed => copy typed))
+    for is_listed in [is_listed_first, not is_listed_first] {
+      flags = if is_listed { "--variants list" } else { "" }
+
+      // A second archive shows what's found now, whatever was stored.
+      fresh = run_command("fresh one.txt --replace {flags}")
+      found = read_file("fresh/one.ghazal.json") else panic("the poem wasn't stored")
+      (had, has) = (refrain_places(expected), refrain_places(found))
+
+      var report = "refreshed 1 poem, 0 changed\n"
+      if has.has_all(had) and has != had {
+        expected = found
+        report = "{fresh.stdout.lines()[0]}\nrefreshed 1 poem, 1 changed\n"
+      }
+
+      for printed in [report, "refreshed 1 poem, 0 changed\n"] {
+        run = run_command("out --refresh {flags}")
+        expect run.exit_code == 0 and run.stdout.starts_with(printed)
+        expect read_file("out/one.ghazal.json") == expected and expanded("one") == text
+      }
+    }
+  })
+}
+
+test "a refresh and another run at once act as if one ran after the other" with scenarios {
+  set_time_limit(120s)
+  other = each("out --refresh", "out --correct nadan --no-refrain", "out new/nadan.txt --replace")
+  refresh = "out --refresh --variants list"
+  (first, second) = each((refresh, other), (other, refresh))
+  with_tool(() => {
+    _ = store_by_hand("nadan", nadan, [])
+    write_file("new/nadan.txt", plain)
+    check_concurrent(first, second)
+  })
+}
+
+test "whatever fails, a poem is refreshed or as it was" with scenarios {
+  with_tool(() => {
+    _ = store_by_hand("nadan", nadan, [])
+    check_all_or_nothing("out --refresh --variants list", reads: ["out", "out --review"])
+  })
+}
