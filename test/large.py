@@ -91,3 +91,31 @@ for name in "long", "long-refrain":
         line["before"] += f"{first} "
     assert json.loads(path.read_bytes()) == {**poem, "corrected": True, "refrain": [rest]}, name
     assert expand(path.read_bytes()) == text, name
+
+# A new archive has each refrain's last word alone, and a spelling of it that has just been listed.
+Path("refreshed").mkdir()
+texts, spellings = {}, []
+for number, (name, (text, refrain)) in enumerate(poems.items()):
+    entered = refrain.split()[-1:]
+    if refrain:
+        # No other word has a digit, so each poem's spellings stay apart from the rest.
+        text = f"{text.rstrip()}{number}\n"
+        spellings.append(f"{entered[0]} = {entered[0]}{number}\n")
+    texts[name] = text
+    Path(f"refreshed/{name}.ghazal.json").write_bytes(store(text, entered).encode())
+Path("list").write_bytes(Path("list").read_bytes() + "".join(spellings).encode())
+
+command = [os.environ["PROGRAM"], "refreshed", "--variants", "list", "--refresh"]
+printed = subprocess.run(command, check=True, stdout=subprocess.PIPE).stdout.decode()
+assert printed.splitlines()[:-1] == [
+    f"{name}: refrain in {text.count(refrain)} lines: {refrain}"
+    for name, (text, refrain) in sorted(poems.items())
+    if refrain
+] + ["refreshed 2,003 poems, 1502 changed"]
+
+stored = {name: Path(f"refreshed/{name}.ghazal.json").read_bytes() for name in poems}
+printed = subprocess.run(command, check=True, stdout=subprocess.PIPE).stdout
+assert printed.startswith(b"refreshed 2,003 poems, 0 changed\n")
+for name, contents in stored.items():
+    assert Path(f"refreshed/{name}.ghazal.json").read_bytes() == contents, name
+    assert expand(contents) == texts[name], name
