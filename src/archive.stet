@@ -108,9 +108,13 @@ spec fn was_missing(path: Path) -> Bool {
   any io.read_text(from, _) failed io.Error { reason: :missing, .. } { from == path }
 }
 
+spec fn was_read(path: Path, file: Str) -> Bool {
+  any io.read_text(from, _) returned contents { from == path and contents == file }
+}
+
 // Whether `file` was read from `path`, and the old reader expanded it to `text`.
 spec fn was_read_as(path: Path, file: Str, text: Str) -> Bool {
-  (any io.read_text(from, _) returned contents { from == path and contents == file })
+  was_read(path, file)
     and any OldArchive.expand(given) returned expanded { given == file and expanded == text }
 }
 
@@ -186,6 +190,56 @@ pub type Refreshed = changed(Stored) | unchanged | kept_refrain | kept_added_fie
 
 // Finds an uncorrected poem's refrain afresh, and saves it unless the stored file has more to keep.
 pub fn Archive.refresh(self, name: Str, listed: Variants) -> Refreshed {
+  // The old reader has given the same text for the file that's there, and for the very bytes that
+  // are saved over it.
+  claim before io.save(path, saved, _) {
+    path == @path_of(name) and any io.read_text(_, _) returned file {
+      any OldArchive.expand(given) returned text {
+        given.bytes == saved and was_read_as(path, file, text)
+      }
+    }
+  }
+
+  // What's saved is what the writer made of that text, with these variants.
+  claim before io.save(path, saved, _) {
+    any writer.store(text, used) returned poem {
+      identical(used, listed)
+        and (any Stored.encode(given) returned file { given == poem and file.bytes == saved })
+        and any Stored.decode(file) returned _ { was_read_as(path, file, text) }
+    }
+  }
+
+  // That file had no correction and no added field, and its refrain only grows. So a file that
+  // already has what's found is never saved again.
+  claim before io.save(path, saved, _) {
+    any Stored.decode(file) returned earlier {
+      was_read(path, file)
+        and fields.is_corrected(file) returned false
+        and fields.has_added_fields(file) returned false
+        and any Stored.encode(poem) returned encoded {
+          encoded.bytes == saved
+            and comparison.keeps_refrain(earlier, poem)
+            and comparison.has_more_refrain(poem, earlier)
+        }
+    }
+  }
+
+  // A poem is reported as changed just if it was saved.
+  claim io.save.calls.size <= 1
+  claim (succeeds and result is :changed(_)) == (io.save returned _)
+
+  // One that's left has one of these reasons.
+  claim if succeeds and result is not :changed(_) {
+    any Stored.decode(file) returned earlier {
+      was_read(@path_of(name), file)
+        and (fields.is_corrected(file) returned true
+          or fields.has_added_fields(file) returned true
+          or any writer.store(_, _) returned poem {
+            comparison.has_more_refrain(earlier, poem) or comparison.keeps_refrain(poem, earlier)
+          })
+    }
+  }
+
   file = io.read_text(@path_of(name))
   earlier = decode_for_both(file)
   if fields.is_corrected(file) { return :unchanged }

@@ -54,9 +54,19 @@ pub fn loses_refrain_word(earlier: Stored, later: Stored) -> Bool {
   cuts(earlier).any(cut => not is_within(cut, kept))
 }
 
+// Whether some byte that `one` stores as refrain isn't stored as refrain by `other`.
+pub spec fn has_more_refrain(one: Stored, other: Stored) -> Bool {
+  any offset: Int {
+    is_refrain_at(one, offset) and not is_refrain_at(other, offset)
+  }
+}
+
 // Whether both have the same words as refrain, in the same places. The spaces and punctuation
 // around those words may be on either side of a cut.
 pub fn have_same_refrain(one: Stored, other: Stored) -> Bool {
+  claim if result { keeps_refrain(one, other) and keeps_refrain(other, one) }
+  claim result or has_more_refrain(one, other) or has_more_refrain(other, one)
+
   not loses_refrain_word(one, other) and not loses_refrain_word(other, one)
 }
 

@@ -42,6 +42,15 @@ claim before Archive.correct(_, name, phrase, _) {
   }
 }
 
+// Poems are only refreshed under --refresh, and with the variants that were read for this run.
+claim before Archive.refresh(_, _, listed) {
+  any cli.read<Options>(_, _, _, _, _) returned options {
+    options.refresh and any read_variants(file) returned given {
+      file == options.variants and identical(given, listed)
+    }
+  }
+}
+
 // Stores each POEM in the folder ARCHIVE, with its refrain written once, and indexes the whole
 // folder.
 data Options {
@@ -269,6 +278,13 @@ fn main() -> u8 {
   // A review writes nothing.
   claim every cli.read<Options>(_, _, _, _, _) returned options {
     if options.review { io.save never called and io.make_folders never called }
+  }
+
+  // A refresh makes no folder, and neither adds a poem nor corrects one.
+  claim every cli.read<Options>(_, _, _, _, _) returned options {
+    if options.refresh {
+      io.make_folders never called and Archive.add never called and Archive.correct never called
+    }
   }
 
   options = cli.read<Options>("ghazal") catch e { return cli.report(e) }
