@@ -18,7 +18,7 @@ Building needs Python 3.11 and a C compiler. Keep the program beside the folder 
 - **A field that you add** to a stored file, such as `"poet"` at the top or `"note"` in a line, makes a run leave that file byte for byte, unless it corrects that poem. If you supply the poem again, the run prints `NAME: kept the stored file, which has added fields`, which is no failure, and indexes it as it's stored. `--replace` stores it afresh, without those fields, unless it's the text of a corrected poem.
 - **The variants** are lines such as `hai = hay = he`. A spelling may have several words, and `#` starts a comment.
 - **The index,** refrain-index.csv, lists the poems by refrain and written rhyme ending, as in `ki si hai,ab,hasti`. Refrains that differ only in spaces or hyphens are shown in the form that most of their poems have. Each run but a review rebuilds it from the whole folder, including the old writer's files, so pass the same variants each time. With no poems, that's all that a run does.
-- **The exit code** is 1 if some poem couldn't be stored, corrected, reviewed or indexed, though the others were, and 2 if the run couldn't start.
+- **The exit code** is 1 if some poem couldn't be stored, corrected, refreshed, reviewed or indexed, though the others were, and 2 if the run couldn't start.
 
 The old module, legacy/ghazal_store.py, describes the file format. It expands a poem, or stores one with a refrain that you type:
 
@@ -56,6 +56,27 @@ This poem's title has no blank line after it, so its refrain is missed. A review
 
 `--review` and `--correct` take `--variants`, but no poems, no `--replace` and not each other.
 
+## Refreshing
+
+After you list a new spelling, a refresh applies it to the stored poems, without their source files. These were stored before `hay` and `ھے` were listed:
+
+    $ tmp/main tmp/early samples/*.txt
+    dil-e-nadan: refrain in 3 lines: کیا ہے
+    hasti: no refrain
+    naghma: no refrain
+    indexed 3 poems, 1 with a refrain
+    $ tmp/main tmp/early --refresh --variants samples/spellings.list
+    dil-e-nadan: refrain in 4 lines: کیا ہے
+    hasti: refrain in 3 lines: ki si hai
+    refreshed 3 poems, 2 changed
+    indexed 3 poems, 2 with a refrain
+
+- **`--refresh`** finds each poem's refrain afresh from its stored text, in order of name, and prints those that change. That includes the old writer's files. If the same words of the same lines would be shortened, the file is left byte for byte.
+- **It also leaves** a poem that you've corrected, a file with added fields, and one in which any word would drop out of the stored refrain. They count as unchanged. If one of the last two would otherwise have changed, standard error says why it was kept. Use `--correct` to change it.
+- **A damaged file** is reported, left as it is and not counted.
+
+`--refresh` needs an archive that exists. It takes `--variants`, but no poems and no other option.
+
 ## Limits
 
 A refrain is judged from the writing alone, and storing a poem gives no warning of these mistakes. A review shows many of them, but can't doubt a rhyme word that closes every couplet after different words.
@@ -80,20 +101,23 @@ The poem's text is exact all the same. To mend a wrong refrain, use `--correct`.
 - **The opening couplet's rhyme.** If the opening couplet ends in two different words, and neither line ends in the letters of a newly found refrain, that refrain never rhymes with both, as `dil` does with `manzil` and `mehfil`. That goes for each spelling that's stored. Which words count as the same is only tested.
 - **A correction** shortens just the lines that end in your words, apart from spacing and your variants, and keeps in full a couplet that departs from most. With `--no-refrain`, it shortens none. The proofs of the text and of whole words cover it too. Pairing the couplets, and refusing words that no line ends in, are only tested.
 - **A review** saves no file and makes no folder. That taking its turn with other runs makes no file either is only tested.
-- **What's saved.** A poem is only saved as what the writer made of a file on the command line, under that file's name, which no other file in the run has, or else as a correction of the poem that `--correct` names. Nothing else is saved but the index, and the program removes no file. Turning a file's name into a poem's name, and that into a path, is only tested, as is that no save follows a link to another poem.
+- **A refresh** makes no folder. It only saves what the writer made of that file's own text, with this run's variants, so the proofs above about a refrain that's found for you cover it too.
+- **What's saved.** A poem is only saved as what the writer made of a file on the command line, under that file's name, which no other file in the run has, or else as a correction of the poem that `--correct` names, or by `--refresh`. Nothing else is saved but the index, and the program removes no file. Turning a file's name into a poem's name, and that into a path, is only tested, as is that no save follows a link to another poem.
 - **The index** has one row for each poem's file in the folder. A poem is only left out if its own file failed to load. The refrain and the rhyme ending in a row, the order of the rows, and writing them as CSV are only tested.
 
 **Checked on every run,** with a proof that the check can't be skipped
-- The old reader has expanded a file's exact bytes to the supplied text before it's saved. For a correction, that's the text that it gave for the file being corrected.
+- The old reader has expanded a file's exact bytes to the supplied text before it's saved. For a correction or a refresh, that's the text that it gave for the file being saved over.
 - Even with `--replace`, a supplied poem isn't saved over a file in which a correction of that text was found, or over one that the disk failed to read. Finding the mark and comparing the text are only tested.
 - A newly found refrain closes at least two couplets, and more than half of them.
 - Without `--replace`, the file that a supplied poem is about to be saved over is read first. The save only goes ahead if it was missing, or if it has the same text, no added field was found in it, and every letter of its refrain is still refrain in the new form. That comparison is proved too, and only keeps the stored poem if some of its refrain would go. Reading the options and the stored JSON is only tested, and that includes finding added fields. Another program that writes the file between that read and the save isn't noticed.
+- A refresh only saves over a file in which no correction and no added field was found, and only if every letter of its refrain is still refrain, and something more is too. Finding the mark and the fields is only tested.
 
 **Only tested**
 - Which refrain is found, and that a poem without one gets none. These are judged from the writing alone. The search is compared with a plain one on generated poems.
 - That a good poem is accepted and indexed, that a damaged file is reported, and the exit codes.
 - Which doubts a review prints. They're compared with a plain reading of the rules on generated poems.
 - That a correction writes the mark, and keeps each added field or is refused. This is tested with drawn names, values and places.
+- That a refresh reaches every poem, changes just those whose refrain gains a word and loses none, and changes nothing the second time. This is compared with storing generated poems afresh.
 - That punctuation or a verse number may move out of a stored refrain.
 - The Python module.
 - Two runs at once take turns, and a crash leaves each poem old or new. The index may then be behind until the next run.

@@ -11,7 +11,7 @@ shutil.copytree(project / "samples", "samples")
 
 readme = (project / "README.md").read_text(encoding="utf-8")
 examples = re.findall(r"^    \$ tmp/main (.*)\n((?:    [^$].*\n)*)", readme, re.MULTILINE)
-for option in "--review", "--correct":
+for option in "--review", "--correct", "--refresh":
     assert any(option in arguments for arguments, _ in examples), option
 
 for arguments, shown in examples:
