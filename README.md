@@ -94,23 +94,27 @@ The poem's text is exact all the same. To mend a wrong refrain, use `--correct`.
 ## What you can rely on
 
 **Proved,** with where each proof stops
-- **The text.** Each line of a poem's stored form expands to exactly the line that was supplied, and none is added or lost. No spelling of a refrain is stored twice. Writing that form as JSON is checked on every run.
+
+The rules about a poem's lines are proved for its stored form, just before this program writes it as JSON. They don't cover a file that's left as it is, such as one from the old writer. Some steps around them are only tested: pairing the lines into couplets, reading your variants, passing those on when a poem is supplied or corrected, and writing the same shortened lines into the file.
+
+- **The text.** Each line of a poem's stored form expands to exactly the line that was supplied, and none is added or lost. No spelling of a refrain is stored twice. The saved file's text is checked on every run.
 - **Whole words.** A refrain never starts or ends inside a word. It has a word before it, and no letter after it. A verse number, as in `hai(1)`, isn't part of a word. Which characters are letters or digits, and which end a word, is only tested.
-- **One refrain.** Every cut in a poem whose refrain is found for you is a spelling of one phrase, apart from spacing and your variants, and comes after the written rhyme if the poem has one. Each couplet that ends that way is cut, and so is its first line if that does too. Every other line is kept in full. Pairing the lines into couplets, reading your list of variants, and which marks a rhyme ignores are only tested.
+- **One refrain.** When a refrain is found for you, every shortened line ends in the same phrase, apart from spacing and your variants, and has the written rhyme before it if the poem has one. Each couplet's second line that ends that way is shortened, and so is its first line if that does too. Every other line is kept in full.
 - **No refrain without a sign.** A refrain that's found for you either follows a written rhyme in most couplets, or is in both lines of the opening one. If none is found, none is stored. Which phrase wins, that one is found when it should be, and the other rules in NOTES.md against mistaking a rhyme for a refrain are only tested.
-- **The opening couplet's rhyme.** If the opening couplet ends in two different words, and neither line ends in the letters of a newly found refrain, that refrain never rhymes with both, as `dil` does with `manzil` and `mehfil`. That goes for each spelling that's stored. Which words count as the same is only tested.
-- **A correction** shortens just the lines that end in your words, apart from spacing and your variants, and keeps in full a couplet that departs from most. With `--no-refrain`, it shortens none. The proofs of the text and of whole words cover it too. Pairing the couplets, and refusing words that no line ends in, are only tested.
+- **The opening couplet's rhyme.** If the opening couplet ends in two different words, and neither line ends in the letters of a newly found refrain, that refrain never rhymes with both, as `dil` does with `manzil` and `mehfil`. That goes for each spelling that's stored. Which words count as different is only tested.
+- **A written rhyme,** in the three rules above, only means that the words end in the same Unicode character, apart from optional marks. Which marks are optional is only tested. In Devanagari that character may be the dot under a letter, so ज़, फ़ and क़ are wrongly taken to rhyme.
+- **A correction** shortens just the lines that end in your words, apart from spacing and your variants, and keeps in full a couplet that departs from most. With `--no-refrain`, it shortens none. The proofs of the text and of whole words cover it too. Refusing words that no line ends in is only tested.
 - **A review** saves no file and makes no folder. That taking its turn with other runs makes no file either is only tested.
-- **A refresh** makes no folder. It only saves what the writer made of that file's own text, with this run's variants, so the proofs above about a refrain that's found for you cover it too.
-- **What's saved.** A poem is only saved as what the writer made of a file on the command line, under that file's name, which no other file in the run has, or else as a correction of the poem that `--correct` names, or by `--refresh`. Nothing else is saved but the index, and the program removes no file. Turning a file's name into a poem's name, and that into a path, is only tested, as is that no save follows a link to another poem.
-- **The index** has one row for each poem's file in the folder. A poem is only left out if its own file failed to load. The refrain and the rhyme ending in a row, the order of the rows, and writing them as CSV are only tested.
+- **A refresh** makes no folder. A poem that it saves is made from that file's own text, with this run's variants, so the rules above for a refrain that's found for you cover it too.
+- **What's saved.** A poem is only saved if you supply it, name it in `--correct` or pass `--refresh`. One that you supply goes under its own file's name, which no other file in the run has. Nothing else is saved but the index, and the program removes no file. Turning a file's name into a poem's name, and that into a path, is only tested, as is that no save follows a link to another poem.
+- **The index** has one row for each poem's file in the folder. A poem is only left out if its own file failed to load. That a run rebuilds it is only tested, as are the refrain and the rhyme ending in a row, the order of the rows, and writing them as CSV.
 
 **Checked on every run,** with a proof that the check can't be skipped
 - The old reader has expanded a file's exact bytes to the supplied text before it's saved. For a correction or a refresh, that's the text that it gave for the file being saved over.
-- Even with `--replace`, a supplied poem isn't saved over a file in which a correction of that text was found, or over one that the disk failed to read. Finding the mark and comparing the text are only tested.
+- Even with `--replace`, a supplied poem isn't saved over a file in which a correction of that text was found, or over one that the disk failed to read. Finding the mark and comparing the text are only tested. No correction is found in a file that's too damaged to read, as with a stray comma or UTF-16, so `--replace` overwrites that without warning.
 - A newly found refrain closes at least two couplets, and more than half of them.
 - Without `--replace`, the file that a supplied poem is about to be saved over is read first. The save only goes ahead if it was missing, or if it has the same text, no added field was found in it, and every letter of its refrain is still refrain in the new form. That comparison is proved too, and only keeps the stored poem if some of its refrain would go. Reading the options and the stored JSON is only tested, and that includes finding added fields. Another program that writes the file between that read and the save isn't noticed.
-- A refresh only saves over a file in which no correction and no added field was found, and only if every letter of its refrain is still refrain, and something more is too. Finding the mark and the fields is only tested.
+- A refresh only saves over a file in which no correction and no added field was found, and only if the new refrain keeps every letter of the stored one and adds to it. Finding the mark and the fields is only tested.
 
 **Only tested**
 - Which refrain is found, and that a poem without one gets none. These are judged from the writing alone. The search is compared with a plain one on generated poems.
