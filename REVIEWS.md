@@ -41,3 +41,46 @@ Each of these follows NOTES.md, but could hurt.
 3. **Should a refresh overrule an old file that was entered with no refrain?** Two couplets in `mera dil` and `tera dil` get `dil`, which is printed, but a review has no doubt about it. One refresh does that across the archive, with no preview, and no later one takes it back.
 4. **Should a variant of one word rename a refrain that has those letters as two?** With `kisi = kisee` listed, a poem that only writes `ki si hai` is indexed under `kisi hai`, which is a different phrase.
 5. **Should more layouts be read, or else be named under Limits in README.md?** A double-spaced poem silently gets `no refrain` if any two lines are adjacent, as in a two-line note of its source. An extra line, such as the ق that marks a qit'a or a label `Sher 2`, puts the rest of its stanza out of step. A review did show each of these.
+
+## 2027-01-08, at 8b8c166
+
+A second review of the same code, which looks where the one above didn't. Three more bugs, none of which changes or loses a poem's text. The first two need a list that has both a phrase and one of its words.
+
+### What I tried
+- About twenty ghazals and other poems in three scripts, most of them well known, with their reviews and index rows.
+- 5,717 poems built from a known refrain, with drawn spacing and variants. All but five were cut just where they should be. Those five have two couplets, a repeated rhyme word and a refrain that's joined differently in each line, and got only its last words.
+- 4,000 texts of odd characters, such as NUL and U+FFFF. The old reader gave each back exactly.
+- Lists whose lines overlap, options that are repeated or reordered, many forms of path, and poems and lists from pipes.
+- An empty or misleading environment for Python, a missing main.foreign, few file handles, and folders and pipes named like poems. A save keeps the file's permissions.
+- Speed: 10,000 poems with added fields, a list of 50,000 lines, 600 ghazals in one file and an added field of 80 MB each took under 4 s.
+
+### Bugs
+
+**1. Two listed spellings of a refrain don't match each other unless some line has the form that links them, so the refrain is missed or cut short.**
+- Input: a list of the two lines `کے لیے = کیلئے` and `لیے = لئے`, which are three everyday spellings of *ke liye*. The poem is `دل دکھانے کے لئے / چھوڑ کے جانے کے لئے / کچھ اور / منانے کیلئے`.
+- Right: `refrain in 3 lines: کے لئے`. SPEC.md finds refrains despite listed variants, and this list makes both spellings variants of کے لیے. The index agrees, and puts poems in either one under that heading. NOTES.md only asks that some line has the words apart, and two do.
+- Seen: `no refrain`, and a refresh changes nothing. Write لیے in the second line alone, and all three lines match. They also do with `--correct NAME --refrain "کے لیے"`.
+- With one more couplet, `کچھ اور / نبھانے کے لئے`, the refrain is found, but line 4 is in full and a review says that it departs.
+- With `رنجش ہی سہی دل ہی دکھانے کے لئے آ / آ پھر سے مجھے چھوڑ کے جانے کے لئے آ / کچھ تو مرے پندار محبت کا بھرم رکھ / تو بھی تو کبھی مجھ کو منانے کیلئے آ`, the refrain is `آ` and the index's rhyme ending is `لئے`. They should be `کے لئے آ` and `انے`.
+
+**2. Listing one more variant splits a refrain's poems between two headings of the index.**
+- Input: x.txt is `دل دکھانے کے لیے / چھوڑ کے جانے کے لیے / کچھ اور / منانے کے لیے`, and y.txt is the same with لئے for each لیے. With the list `لیے = لئے`, both are under کے لیے. Add the line `کیلئے = کے لیے`, and run again.
+- Right: both under کیلئے. NOTES.md says that the index shows a refrain "in the first listed spelling", and the two refrains still differ by just one listed word. Within a poem they still match. The exception in NOTES.md is for joined words, and neither poem has any.
+- Seen: `کیلئے,انے,x` and `کے لیے,انے,y`, with no warning. A list of `لئے = لیے` and `کے لیے = کیلئے` splits them too.
+
+**3. An archive whose path ends in `/.` is refused.** This one is slight.
+- Input: `tmp/main ARCHIVE/. --review`, for an archive that exists. Storing and refreshing do the same.
+- Right: the same as for `ARCHIVE`, `ARCHIVE/./` or `.` from inside it, which all work.
+- Seen: exit 2, and `"(an invalid path, such as one with a name that's empty, . or .., or contains a slash)": the path or the operation is invalid`.
+
+**More inputs for the first review's bug 1,** which isn't only about the nukta. Each of these gets a refrain in 3 lines, though the words before it end in different letters:
+- With a halant: `सुबह हुई / यही जगत् है / शाम ढली / वही महान् है / रात गई / बड़ा विद्युत् है`.
+- In Roman script, with U+0324 under a letter: `subh hui / ye ghalat̤ hai / sham dhali / wo maraz̤ hai / raat gayi / ye bahs̤ hai`.
+
+### For the owner to decide
+None of these is ruled out by NOTES.md, but each could hurt.
+1. **Should a Devanagari vowel rhyme with its own sign, as आ with ा, and ई with ी?** Now हुआ and दुआ don't rhyme with दवा and माजरा, though they do in Urdu and Roman script. So in Ghalib's *dil-e-nadan*, the opening line and the couplet in दुआ stay in full, and a review says that the couplet departs. No variant helps, and each such poem needs `--correct`.
+2. **Should an option that's given twice be refused?** The last one silently wins, with exit 0. `--variants a.list --variants b.list` ignores the first list. The old writer takes several spellings, so `--correct hasti --refrain "ki si hai" --refrain "ki si hay"` is a natural thing to type. It leaves the refrain in one line of three, and marks that as corrected.
+3. **Should a refresh lengthen a refrain that this program found too short, even if a first line then loses it?** This is the first review's question 2, but it needs no old file. `tujhe hua kya hai / dard ki dawa kya hai / dil mera jala hai / ye majra kia hai` gets `hai` in 4 lines. After `kya = kia` is listed, a refresh keeps `hai` because of line 3, and says so.
+4. **Should a correction shorten every line that has the words, if a line is missing late in the poem?** Take `dil hua kya hai / dard ki dawa kya hai / hum hain mushtaq / ye majra kya hai / main bhi zaban / mudda kya hai / phir ye khuda kya hai / ye pari chehra log / ishwa o ada kya hai`. README.md offers `--correct` as the mend, but line 7 is taken to open a couplet that departs. It stays in full, and the review then has no doubt.
+5. **Should tabs and direction marks be printed as they are?** They're printed as `�`, in names, refrains and departing lines, though the files have them right. Pasted Urdu often has U+200F, and a name that has one can't be copied from a review into `--correct`.
