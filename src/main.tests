@@ -993,3 +993,79 @@ test "whatever fails, a poem is refreshed or as it was" with scenarios {
     check_all_or_nothing("out --refresh --variants list", reads: ["out", "out --review"])
   })
 }
+
+const saaf = """
+  सुबह हुई
+  मौसम साफ़ है
+  शाम ढली
+  यही तो इश्क़ है
+  रात गई
+  दिल में दाग़ है
+
+  """
+
+const saaz = """
+  ये दिल का साज़ है
+  ये मेरी आवाज़ है
+  कुछ और
+  यही तो राज़ है
+  कुछ और
+  ये मेरा इश्क़ है
+  कुछ और
+  वही अंदाज़ है
+
+  """
+
+const jagat = """
+  सुबह हुई
+  यही जगत् है
+  शाम ढली
+  वही महान् है
+  रात गई
+  बड़ा विद्युत् है
+  दिन चढ़ा
+  वही वाक् है
+
+  """
+
+const ghalat = """
+  subh hui
+  ye ghalat̤ hai
+  sham dhali
+  wo maraz̤ hai
+  raat gayi
+  ye bahs̤ hai
+
+  """
+
+test "different letters don't rhyme because they have the same mark" with scenarios {
+  with_tool(() => {
+    for (name, text) in [("saaf", saaf), ("saaz", saaz), ("jagat", jagat), ("ghalat", ghalat)] {
+      write_file("{name}.txt", text)
+    }
+
+    expect run_command("out saaf.txt saaz.txt jagat.txt ghalat.txt") == CommandResult {
+      stdout: "saaf: no refrain\nsaaz: refrain in 4 lines: है\njagat: no refrain\n"
+        + "ghalat: no refrain\nindexed 4 poems, 1 with a refrain\n",
+    }
+
+    expect index_rows() == ["है,ाज़,saaz", ",hai,ghalat", ",है,jagat", ",है,saaf"]
+    expect run_command("out --review").stdout == """
+      ghalat: no refrain, but 3 of 6 lines end in: hai
+      jagat: no refrain, but 4 of 8 lines end in: है
+      saaf: no refrain, but 3 of 6 lines end in: है
+      saaz: line 6 departs: ये मेरा इश्क़ है
+      reviewed 4 poems, 4 in doubt
+
+      """
+  })
+}
+
+test "a false refrain that's already stored outlasts a refresh, until --replace" with scenarios {
+  with_tool(() => {
+    file = store_by_hand("saaf", saaf, ["है"])
+    expect run_command("out --refresh").stdout.starts_with("refreshed 1 poem, 0 changed\n")
+    expect read_file("out/saaf.ghazal.json") == file
+    expect run_command("out saaf.txt --replace").stdout.starts_with("saaf: no refrain\n")
+  })
+}
