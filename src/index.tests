@@ -1,3 +1,5 @@
+import random
+import unicode
 import ./old_archive { OldArchive }
 import ./writer
 
@@ -45,6 +47,71 @@ test "either writer's poem is listed by the rhyme that closes it" (first_lines: 
 
   expect entry_of(text) == entry("mein", "aab", "a")
   expect entry_by_hand(text, "mein") == entry("mein", "aab", "a")
+}
+
+// Each of these is a letter of its own, though many share a mark, or differ only in one.
+table Written | text: Str {
+  ja          | "ज"
+  za          | "ज\u{93c}"
+  fa          | "\u{95e}"
+  half_ja     | "ज\u{94d}"
+  half_za     | "ज\u{93c}\u{94d}"
+  half_ta     | "त\u{94d}"
+  aa_sign     | "\u{93e}"
+  e_sign      | "\u{947}"
+  anusvara    | "\u{902}"
+  candrabindu | "\u{901}"
+  t           | "t"
+  toe         | "t\u{324}"
+  zwad        | "z\u{324}"
+  long_a      | "a\u{304}"
+  nasal_a     | "a\u{304}\u{303}"
+  alif        | "ا"
+  alif_madda  | "ا\u{653}"
+  ye_madda    | "ی\u{653}"
+  ye_hamza    | "ی\u{654}"
+  dal_hamza   | "د\u{654}"
+}
+
+// The longest run of letters that these all end with.
+fn shared_end(all: [List<Written>]) -> [Written] {
+  var size = 0
+  while all.all(
+    word => word.size > size and word.last_items(size + 1) == all[0].last_items(size + 1)
+  ) {
+    size += 1
+  }
+
+  all[0].last_items(size)
+}
+
+fn spelled(letters: [Written]) -> Text { unicode.nfc(letters.map(letter => letter.text).join("")) }
+
+test "just the couplets that share a whole letter rhyme, and show whole letters" (seed: u64) {
+  var rng = random.new(seed)
+  for _ in 0..20 {
+    // Each poem has a few neighbors in the table, so that its words often end alike, or nearly.
+    from = rng.below(Written.all.size - 2)
+    endings = List.filled_by(2 + rng.below(4), _ => {
+      List.filled_by(1 + rng.below(3), _ => Written.all[from + rng.below(3)])
+    })
+
+    pairs = List.filled_by(endings.size, at => {
+      "bezar\nw{at}{spelled(endings[at])}{["", "\u{650}"][rng.below(2)]} hai"
+    })
+
+    rhyming = endings.filter(word => {
+      2 * endings.count(other => other.last() == word.last()) > endings.size
+    })
+
+    poem = writer.store(pairs.join("\n"), Variants.empty())
+    for at, word in endings {
+      expect (poem.lines[2 * at + 1] is :shortened(_)) == rhyming.has(word)
+    }
+
+    if rhyming.is_empty() { continue }
+    expect Entry.new("a", poem, Variants.empty()) == entry("hai", spelled(shared_end(rhyming)), "a")
+  }
 }
 
 test "a refrain is listed with its hyphens" {
