@@ -29,6 +29,7 @@
 - Two words that differ only in listed variants or optional marks count as one word before a refrain, and when the opening couplet's last words are compared with each other.
 - Of several possible refrains, the one that follows the most different words wins. A tie goes to the one in both lines of the opening couplet, then to one with a written rhyme, then to the one that closes more couplets, then to the longer in bytes, and last to the one that's met first.
 - Words rhyme in writing if they end in the same letter, ignoring Urdu's optional marks, which are all but madda and hamza. Variants don't apply to this. If a poem has no written rhyme, the refrain alone is its pattern.
+- A nukta, halant, accent, madda or hamza is part of the letter that it's typed after, so ज़ rhymes with neither फ़ nor ज. Devanagari's vowel signs, nasal signs and visarga are letters of their own, and so is ء.
 - A couplet's first line is only shortened if both of its lines follow the pattern, except in a correction whose words don't close most couplets.
 - A word ends at any whitespace, or at sentence punctuation such as ، or ؟. A hyphen, an apostrophe, a Roman full stop or a zero-width character doesn't end one, so a refrain that's joined to its rhyme word stays in full.
 - Spaces, hyphens, zero-width characters, tatweel, punctuation around words, verse numbers and Unicode composition don't affect a match. Case, vowel marks and Arabic forms of Urdu letters do, so list those as variants. A digit that touches a word's letters, as in `hai2`, is part of the word, unless it's raised, as in `hai²`.
@@ -40,7 +41,7 @@
 - The index shows a poem's most used refrain in the first listed spelling, without tatweel or invisible characters, and groups refrains that then differ only in spaces or hyphens. A group is shown in the form that most of its poems would have alone. A tie goes to the tied form whose poem is first by name, in Unicode's order.
 - The index matches less loosely than a poem does. With `kya = kia`, a poem that mostly writes `kiahai` is only listed under `kya hai` if `kya hai = kiahai` is listed too.
 - In the index, Urdu comes first, letter by letter in the order of its alphabet, whatever its spacing, optional marks or Arabic forms. Other scripts follow in Unicode's order, so capitals come before small letters. Poems with no refrain come last.
-- The index's rhyme ending is the longest one that the rhyming words share, or empty if most don't rhyme. Those come before the refrain in the couplets' second lines and the opening line, or in any line if a hand-entered refrain doesn't close most couplets. With no refrain, they're the couplets' last words.
+- The index's rhyme ending is the longest run of whole letters that the rhyming words share, or empty if most don't rhyme. Those words come before the refrain in the couplets' second lines and the opening line, or in any line if a hand-entered refrain doesn't close most couplets. With no refrain, they're the couplets' last words.
 - Two poems with the same name in one run are refused before anything is stored. A file in the archive is damaged if either this program or the old reader can't read it. It's reported, left out of the index, and only overwritten with `--replace`. That includes a file that isn't JSON, such as one with `NaN` in an added field, and one that repeats a field of the format.
 - No file in the archive is saved through a symbolic link, and none is read through one that leads out of the folder. The folder itself may be a link.
 - In the index, a cell that a spreadsheet would run as a formula, such as the name `-a`, has a `'` before it.

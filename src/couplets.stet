@@ -163,7 +163,7 @@ fn starts_with_title(verses: [Verse]) -> Bool {
 
 // The most couplets that end in one letter, if these lines are paired from the top.
 fn most_ending_alike(verses: [Verse]) -> Int {
-  var counts = Map<Char, Int>()
+  var counts = Map<rhyme.Letter, Int>()
   for pair in 0..verses.size / 2 {
     closing = verses[2 * pair + 1].last_word()
     if rhyme.last_letter(closing.key) is some(letter) { counts.increment(letter) }

@@ -1,7 +1,7 @@
 // Finds a poem's refrain (radif), which follows its rhyme (qafiya). Each ending of a line that
 // should have it is tried against the whole poem, and the one with the best evidence wins.
 import ./couplets { Couplet, Verse }
-import ./rhyme
+import ./rhyme { Letter }
 import ./variants { Pattern, Variants }
 
 // The position of the refrain's first word in a verse. The rhyme word comes just before it.
@@ -25,7 +25,7 @@ Evidence is Ordered
 
 // A poem's pattern. `phrase` has the keys of one spelling, and `rhyme` is the last letter of the
 // words before it, if the poem has a written rhyme.
-pub data Refrain { phrase: List<Text>, rhyme: Char?, occurrences: List<Occurrence> }
+pub data Refrain { phrase: List<Text>, rhyme: Letter?, occurrences: List<Occurrence> }
 
 data Candidate { evidence: Evidence, refrain: Refrain }
 
@@ -50,12 +50,12 @@ pub spec fn phrase_start(verse: Verse, phrase: [Text], listed: Variants) -> Int?
   none
 }
 
-spec fn rhymes_before(verse: Verse, start: Int, letter: Char) -> Bool {
+spec fn rhymes_before(verse: Verse, start: Int, letter: Letter) -> Bool {
   1 <= start <= verse.words.size and rhyme.final_letter(verse.words[start - 1].key) == letter
 }
 
 // The word at which the refrain starts, if the verse follows the pattern.
-pub spec fn start_in(verse: Verse, phrase: [Text], letter: Char?, listed: Variants) -> Int? {
+pub spec fn start_in(verse: Verse, phrase: [Text], letter: Letter?, listed: Variants) -> Int? {
   start = try phrase_start(verse, phrase, listed)
   if letter is some(shared) and not rhymes_before(verse, start, shared) { none } else { start }
 }
@@ -65,7 +65,7 @@ pub spec fn are_occurrences(
   all: [Occurrence],
   poem: [Couplet],
   phrase: [Text],
-  letter: Char?,
+  letter: Letter?,
   listed: Variants,
 ) -> Bool {
   (every found in all {
@@ -81,7 +81,7 @@ pub spec fn are_occurrences(
 }
 
 // The number of couplets that follow the pattern.
-spec fn count_following(poem: [Couplet], phrase: [Text], letter: Char?, listed: Variants) -> Int {
+spec fn count_following(poem: [Couplet], phrase: [Text], letter: Letter?, listed: Variants) -> Int {
   poem.count(couplet => start_in(couplet.second, phrase, letter, listed) is not none)
 }
 
@@ -90,14 +90,14 @@ spec fn count_following(poem: [Couplet], phrase: [Text], letter: Char?, listed: 
 spec fn is_more_than_chance(
   poem: [Couplet],
   phrase: [Text],
-  letter: Char?,
+  letter: Letter?,
   listed: Variants,
 ) -> Bool {
   letter is not none
     or (poem.size > 0
       and start_in(poem[0].first, phrase, none, listed) is not none
       and start_in(poem[0].second, phrase, none, listed) is not none
-      and every other: Char {
+      and every other: Letter {
         not rhyme.is_most(count_following(poem, phrase, other, listed), poem.size)
       })
 }
@@ -186,7 +186,7 @@ fn opens_in_two_words(poem: [Couplet], listed: Variants) -> Bool {
   plain_form(first.last_word().key, listed) != plain_form(second.last_word().key, listed)
 }
 
-fn end_letter(verse: Verse) -> Char? { rhyme.last_letter(verse.last_word().key) }
+fn end_letter(verse: Verse) -> Letter? { rhyme.last_letter(verse.last_word().key) }
 
 // The lines that should rhyme: each couplet's second line, and then the opening line.
 fn rhyme_lines(poem: [Couplet]) -> List<Verse> {
@@ -238,7 +238,7 @@ fn weigh(poem: [Couplet], phrase: [Text], listed: Variants) -> Candidate? {
   letter = rhyme.shared_letter(closing_words, poem.size)
   occurrences = if letter is some(shared) { rhyming(all, poem, shared) } else { all }
 
-  prove every other: Char {
+  prove every other: Letter {
     rhyme.count_ending_in(other, closing_words) == count_following(poem, phrase, other, listed)
   }
 
@@ -275,14 +275,14 @@ fn count_end_rhymes(poem: [Couplet], phrase: [Text], listed: Variants) -> Size {
   Set.of(others + [own]).size
 }
 
-spec fn closes_in(found: Occurrence, poem: [Couplet], letter: Char) -> Bool {
+spec fn closes_in(found: Occurrence, poem: [Couplet], letter: Letter) -> Bool {
   found.couplet < poem.size and rhymes_before(poem[found.couplet].second, found.second, letter)
 }
 
 fn occurrences_of(phrase: [Text], poem: [Couplet], listed: Variants) -> List<Occurrence> {
   claim are_occurrences(result, poem, phrase, none, listed)
   claim result.size == count_following(poem, phrase, none, listed)
-  claim every letter: Char {
+  claim every letter: Letter {
     result.count(each => closes_in(each, poem, letter))
       == count_following(poem, phrase, letter, listed)
   }
@@ -333,7 +333,7 @@ pub fn start_of(
 
 fn rhyme_word(verse: Verse, start: Start) -> Text { verse.words[start - 1].key }
 
-fn rhyming(occurrences: [Occurrence], poem: [Couplet], letter: Char) -> List<Occurrence> {
+fn rhyming(occurrences: [Occurrence], poem: [Couplet], letter: Letter) -> List<Occurrence> {
   claim result.size == occurrences.count(found => closes_in(found, poem, letter))
   claim every kept in result {
     closes_in(kept, poem, letter) and any found in occurrences {
@@ -366,7 +366,7 @@ fn rhyming(occurrences: [Occurrence], poem: [Couplet], letter: Char) -> List<Occ
   kept
 }
 
-fn rhymes(verse: Verse, start: Start, letter: Char) -> Bool {
+fn rhymes(verse: Verse, start: Start, letter: Letter) -> Bool {
   claim result == rhymes_before(verse, start, letter)
 
   rhyme.last_letter(rhyme_word(verse, start)) == letter

@@ -11,15 +11,31 @@ fn is_optional_mark(char: Char) -> Bool {
 
 pub fn without_marks(word: Str) -> Text { unicode.split_where(word, is_optional_mark).join("") }
 
-// Two words rhyme in writing if this is the same for both.
-pub spec fn final_letter(word: Str) -> Char? {
-  word.chars.remaining().filter(char => not is_optional_mark(char)).last()
+// An accent, a madda, a hamza, a nukta or a halant is part of the letter before it. Devanagari's
+// other marks, such as its vowel signs and nasal signs, are letters of their own.
+fn is_attached_mark(char: Char) -> Bool {
+  // Each Indic script has 128 code points, with its nukta and its halant in the same places.
+  is_nukta_or_halant = char is '\u{900}'..='\u{d7f}' and Int(char) % 128 is 0x3c | 0x4d
+  unicode.category(char) is :nonspacing_mark
+    and (is_nukta_or_halant or unicode.script(char) is :inherited | :arabic)
 }
 
-pub fn last_letter(word: Str) -> Char? {
+// A character and the marks that are attached to it.
+pub type Letter = List<Char>
+
+// Two words rhyme in writing if this is the same for both.
+pub spec fn final_letter(word: Str) -> [Char]? {
+  chars = word.chars.remaining().filter(char => not is_optional_mark(char))
+  start = try chars.find_last_where(char => not is_attached_mark(char))
+  chars[start..]
+}
+
+pub fn last_letter(word: Str) -> Letter? {
   claim result == final_letter(word)
 
-  word.char_list().filter(char => not is_optional_mark(char)).last()
+  chars = word.char_list().filter(char => not is_optional_mark(char))
+  start = try chars.find_last_where(char => not is_attached_mark(char))
+  chars[start..]
 }
 
 // Whether something that's seen `count` times in `total` is a poem's pattern, and not chance.
@@ -27,20 +43,20 @@ pub fn is_pattern(count: Size, total: Size) -> Bool { count >= 2 and count > tot
 
 pub spec fn is_most(count: Int, total: Int) -> Bool { count >= 2 and 2 * count > total }
 
-pub spec fn count_ending_in(letter: Char, rhyme_words: [Text]) -> Int {
+pub spec fn count_ending_in(letter: [Char], rhyme_words: [Text]) -> Int {
   rhyme_words.count(word => final_letter(word) == letter)
 }
 
 // Returns the letter that the rhyme words of most of `total` lines end with, if there is one.
-pub fn shared_letter(rhyme_words: [Text], total: Size) -> Char? {
+pub fn shared_letter(rhyme_words: [Text], total: Size) -> Letter? {
   claim if result is some(letter) { is_most(count_ending_in(letter, rhyme_words), total) }
   claim if result is none {
-    every letter: Char { not is_most(count_ending_in(letter, rhyme_words), total) }
+    every letter: Letter { not is_most(count_ending_in(letter, rhyme_words), total) }
   }
 
-  var counts = Map<Char, Int>()
+  var counts = Map<Letter, Int>()
   for at, word in rhyme_words {
-    invariant every letter: Char {
+    invariant every letter: Letter {
       (counts.get(letter) else 0) == count_ending_in(letter, rhyme_words[..at])
     }
 
@@ -58,7 +74,8 @@ pub fn shared_letter(rhyme_words: [Text], total: Size) -> Char? {
 pub fn written_ending(rhyme_words: [Text]) -> Text {
   letter = shared_letter(rhyme_words, rhyme_words.size) else return ""
   rhyming = rhyme_words.filter(word => last_letter(word) == letter).map(word => without_marks(word))
-  for (at, _) in unicode.char_indices(rhyming[0]) {
+  for (at, char) in unicode.char_indices(rhyming[0]) {
+    if is_attached_mark(char) { continue }
     ending = rhyming[0][at..]
     if rhyming.all(word => word.ends_with(ending)) { return ending }
   }
