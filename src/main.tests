@@ -1069,3 +1069,32 @@ test "a false refrain that's already stored outlasts a refresh, until --replace"
     expect run_command("out saaf.txt --replace").stdout.starts_with("saaf: no refrain\n")
   })
 }
+
+const safar = """
+  یہ سفر کیونکَر ہو
+  وہ بات کیونکر ہو
+  رات گئی
+  اب صبح کیونکر ہو
+
+  """
+
+const hua = """
+  دل ناداں تجھے ہوا کیا ہے
+  پھر مرے ساتھ ھُوا کیا ہے
+  رات گئی
+  کون جانے کہ ہوا کیا ہے
+
+  """
+
+test "listing a word that has an optional mark in one line doesn't make a refrain" with scenarios {
+  with_tool(() => {
+    write_file("safar.txt", safar)
+    write_file("hua.txt", hua)
+    write_file("list", "کیوں کر = کیونکر\nہوا = ھوا\n")
+    total = "indexed 2 poems, 0 with a refrain\n"
+    expect run_command("out safar.txt hua.txt --variants list")
+      == CommandResult { stdout: "safar: no refrain\nhua: no refrain\n{total}" }
+    expect run_command("out --refresh --variants list")
+      == CommandResult { stdout: "refreshed 2 poems, 0 changed\n{total}" }
+  })
+}
