@@ -193,6 +193,48 @@ test "an optional mark doesn't make one word count as two" {
   check("میرا دِل ہے / یہ دل ہے / اور / اک دل ہے")
 }
 
+// `word` is the same for two spellings of one word.
+table Spelled | text: Str | word: Str {
+  manzil      | "manzil"  | "manzil"
+  manzel      | "manzel"  | "manzil"
+  munzil      | "munzil"  | "manzil"
+  mehfil      | "mehfil"  | "mehfil"
+}
+
+// A spelling, and the letter that has a zabar, if one does.
+type MarkAt = Int where 1 <= it <= 6
+data Marked { spelled: Spelled, mark: MarkAt? }
+
+fn with_zabar(text: Str, mark: MarkAt?) -> Text {
+  at = mark else return text
+  "{text[..at]}\u{64e}{text[at..]}"
+}
+
+test "a word is one word however the poem and the list spell it or mark it" (
+  one: Marked,
+  other: Marked,
+  list_marks: [MarkAt?; 4],
+) {
+  first = with_zabar(one.spelled.text, one.mark)
+  second = with_zabar(other.spelled.text, other.mark)
+  is_one_word = one.spelled.word == other.spelled.word
+  list = "{with_zabar(each("manzil", "man zil"), list_marks[0])} = {with_zabar("manzel", list_marks[1])}\n"
+    + "{with_zabar("munzil", list_marks[2])} = {with_zabar("manzel", list_marks[3])}"
+
+  // A refrain needs two different words before it.
+  hai = if is_one_word { "hai" } else { "[hai]" }
+  check("{first} {hai} / {second} {hai} / a / {first} {hai}", list)
+
+  // It takes two different words in the opening couplet to show that "dil" is only a rhyme.
+  dil = if is_one_word { "[dil]" } else { "dil" }
+  rest = ["mera", "tera", "uska", "kiska"].map(word => "a / {word} {dil}").join(" / ")
+  check("{first} / {second} / {rest}", list)
+}
+
+test "a mark inside a refrain still affects a match" {
+  check("ہوا [کیا ہے] / دوا [کیا ھے] / اور / ماجرا کیا ھَے / اور / دعا [کیا ہے]", "ہے = ھے")
+}
+
 test "an ulta pesh or a khari zabar doesn't hide a rhyme" {
   check("کہ تو\u{657} [کیا ہے] / گفتگو [کیا ہے] / اور / تند خو [کیا ہے]")
   check("تسلی [نہ ہوا] / معنی [نہ ہوا] / اور / لب عیسی\u{670} [نہ ہوا] / اور / راضی [نہ ہوا]")
