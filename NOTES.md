@@ -26,7 +26,7 @@
 - A refrain needs a word before it in each line. One that's found also needs a sign that it isn't chance. Either both lines of the opening couplet have it after different words, or a written rhyme comes before it in most couplets.
 - If only the rhyme shows it, it must follow more different words than the poem has line endings that rhyme with it, counting itself. Otherwise it's taken for a rhyme word that's used again.
 - A phrase is only a rhyme, however many couplets it closes, if the opening couplet's lines end in two different words that both rhyme with its last word, and neither line ends in it, in any listed spelling, even typed onto the word before. If the poem spells the phrase in several ways, it's enough that one of those rhymes.
-- Two words that differ only in listed variants or optional marks count as one word before a refrain, and when the opening couplet's last words are compared with each other.
+- Two words that differ only in listed variants, optional marks or both count as one word before a refrain, and when the opening couplet's last words are compared with each other. It doesn't matter whether the list has the marks. Within a refrain, marks affect a match.
 - Of several possible refrains, the one that follows the most different words wins. A tie goes to the one in both lines of the opening couplet, then to one with a written rhyme, then to the one that closes more couplets, then to the longer in bytes, and last to the one that's met first.
 - Words rhyme in writing if they end in the same letter, ignoring Urdu's optional marks, which are all but madda and hamza. Variants don't apply to this. If a poem has no written rhyme, the refrain alone is its pattern.
 - A nukta, halant, accent, madda or hamza is part of the letter that it's typed after, so ज़ rhymes with neither फ़ nor ज. Devanagari's vowel signs, nasal signs and visarga are letters of their own, and so is ء.

@@ -8,7 +8,7 @@ import json
 import printf
 import ./archive { Archive }
 import ./index
-import ./review { Reviewer }
+import ./review
 import ./stored { Stored }
 import ./variants { Variants }
 import ./words
@@ -255,7 +255,6 @@ fn rebuild_index(folder: Archive, listed: Variants) -> Bool {
 // Returns whether every stored poem was reviewed.
 fn review_poems(folder: Archive, listed: Variants) -> Bool {
   names = folder.names()
-  reviewer = Reviewer.new(listed)
   var reviewed = 0, in_doubt = 0
   for name in names {
     uncorrected = folder.load_uncorrected(name) catch e {
@@ -265,7 +264,7 @@ fn review_poems(folder: Archive, listed: Variants) -> Bool {
 
     reviewed += 1
     poem = uncorrected else continue
-    doubts = reviewer.doubts(poem)
+    doubts = review.doubts(poem, listed)
     if not doubts.is_empty() { in_doubt += 1 }
     for doubt in doubts { print_about(name, doubt.message()) }
   }

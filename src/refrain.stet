@@ -183,7 +183,7 @@ fn has_ending(verse: Verse, phrase: [Text], listed: Variants) -> Bool {
 
 fn opens_in_two_words(poem: [Couplet], listed: Variants) -> Bool {
   Couplet { first, second } = poem[0]
-  plain_form(first.last_word().key, listed) != plain_form(second.last_word().key, listed)
+  listed.plain_form(first.last_word().key) != listed.plain_form(second.last_word().key)
 }
 
 fn end_letter(verse: Verse) -> Letter? { rhyme.last_letter(verse.last_word().key) }
@@ -389,8 +389,5 @@ fn count_words_before(occurrences: [Occurrence], poem: [Couplet], listed: Varian
     }
   }
 
-  Set.of(written.map(word => plain_form(word, listed))).size
+  Set.of(written.map(word => listed.plain_form(word))).size
 }
-
-// Two words are the same if this is, whichever listed spellings and optional marks they have.
-fn plain_form(word: Text, listed: Variants) -> Text { rhyme.without_marks(listed.standard([word])) }

@@ -1,7 +1,6 @@
 // Finds signs that a stored poem's refrain was missed or mistaken.
 import unicode
 import ./couplets
-import ./rhyme
 import ./stored { Stored }
 import ./variants { Variants }
 import ./words
@@ -24,17 +23,12 @@ pub fn Doubt.message(self) -> Text {
   }
 }
 
-// `unmarked` is the user's list without its optional marks.
-pub type Reviewer { unmarked: Variants }
-
-pub fn Reviewer.new(listed: Variants) -> Reviewer { Reviewer { unmarked: listed.without_marks() } }
-
-pub fn Reviewer.doubts(self, poem: Stored) -> List<Doubt> {
+pub fn doubts(poem: Stored, listed: Variants) -> List<Doubt> {
   text = poem.text()
   lines = text.split('\n').list()
   if poem.shortened_count() == 0 {
     endings = lines.filter_map(last_word)
-    common = @commonest(endings, endings.size) else return []
+    common = commonest(endings, endings.size, listed) else return []
     return [:common_ending(common)]
   }
 
@@ -46,7 +40,7 @@ pub fn Reviewer.doubts(self, poem: Stored) -> List<Doubt> {
     if last_word(short.before) is some(word) { words_before.push(word) }
   }
 
-  if @commonest(words_before, shortened.size) is some(common) {
+  if commonest(words_before, shortened.size, listed) is some(common) {
     found.push(:common_word_before(common))
   }
 
@@ -65,10 +59,10 @@ fn last_word(line: Str) -> Text? {
 
 // The commonest word, if it's in at least two of `total` lines and more than a third. A tie goes to
 // the one that's met first.
-fn Reviewer.commonest(self, written: [Text], total: Size) -> Common? {
+fn commonest(written: [Text], total: Size, listed: Variants) -> Common? {
   var tallies = Map<Text, Common>()
   for word in written {
-    form = @unmarked.standard([rhyme.without_marks(words.key_of(word))])
+    form = listed.plain_form(words.key_of(word))
     edit tally = tallies.get_or_insert(form, Common { word, count: 0, total })
     tally.count += 1
   }

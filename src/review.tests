@@ -16,7 +16,7 @@ fn from_marked(poem: Str) -> Stored {
 }
 
 fn messages(poem: Str, list: Str = "") -> List<Text> {
-  Reviewer.new(Variants.parse(list)).doubts(from_marked(poem)).map(doubt => doubt.message())
+  doubts(from_marked(poem), Variants.parse(list)).map(doubt => doubt.message())
 }
 
 test "a poem with no refrain is doubted if many of the lines that have a word end alike" {

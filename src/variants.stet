@@ -11,7 +11,8 @@ type Group { standard: Text, spellings: List<Text> = [] }
 pub type Variants {
   groups: List<Group> = [],
   group_by_spelling: Map<Text, Size> = Map(),
-  pub readonly longest_spelling: Size = 0,  // in bytes
+  standard_by_unmarked: Map<Text, Text> = Map(),  // for each spelling without its optional marks
+  pub readonly longest_spelling: Size = 0,        // in bytes
 }
   claim is_lookup_for(@groups, @group_by_spelling)
   claim every spelling, _ in @group_by_spelling { spelling.size <= @longest_spelling }
@@ -47,6 +48,11 @@ pub fn Variants.parse(text: Str) -> Variants {
     }
 
     variants.add(phrases, standard: words.shown(spellings[0]).join(" "))
+  }
+
+  unmarked = variants.without_marks()
+  for spelling, group in unmarked.group_by_spelling {
+    variants.standard_by_unmarked[spelling] = unmarked.groups[group].standard
   }
 
   variants
@@ -86,13 +92,19 @@ fn Variants.add(edit self, phrases: [List<Text>], standard: Str) {
 }
 
 // The same list, for words whose optional marks have been taken out.
-pub fn Variants.without_marks(self) -> Variants {
+fn Variants.without_marks(self) -> Variants {
   var unmarked = Variants {}
   for group in @groups {
     unmarked.add(group.spellings.map(spelling => [rhyme.without_marks(spelling)]), group.standard)
   }
 
   unmarked
+}
+
+// Two words are the same if this is, whichever listed spellings and optional marks they have.
+pub fn Variants.plain_form(self, key: Str) -> Text {
+  unmarked = rhyme.without_marks(key)
+  @standard_by_unmarked.get(unmarked) else unmarked
 }
 
 spec fn joined(run: [Text]) -> [u8] { run.flat_map(key => key.bytes) }
