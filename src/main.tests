@@ -1098,3 +1098,38 @@ test "listing a word that has an optional mark in one line doesn't make a refrai
       == CommandResult { stdout: "refreshed 2 poems, 0 changed\n{total}" }
   })
 }
+
+const nadan_in_devanagari = """
+  दिल-ए-नादाँ तुझे हुआ क्या है
+  आख़िर इस दर्द की दवा क्या है
+  हम हैं मुश्ताक़ और वो बे-ज़ार
+  या इलाही ये माजरा क्या है
+  हम को उन से वफ़ा की है उम्मीद
+  जो नहीं जानते वफ़ा क्या है
+  जान तुम पर निसार करता हूँ
+  मैं नहीं जानता दुआ क्या है
+
+  """
+
+test "a Devanagari vowel rhymes with its own sign" with scenarios {
+  total = "indexed 1 poem, 1 with a refrain\n"
+  with_tool(() => {
+    write_file("nadan.txt", nadan_in_devanagari)
+    expect run_command("out nadan.txt").stdout == "nadan: refrain in 5 lines: क्या है\n{total}"
+    expect index_rows() == ["क्या है,ा,nadan"]
+    expect run_command("out --review").stdout == "reviewed 1 poem, 0 in doubt\n"
+
+    // A refresh takes this up for a poem that was stored without the lines in हुआ and दुआ.
+    spans = Map.of([1, 3, 5], at => {
+      end = nadan_in_devanagari.lines()[at].size
+      (at, stored.Span { start: end - "क्या है".size, end })
+    })
+
+    write_file(
+      "out/nadan.ghazal.json",
+      Stored.new(nadan_in_devanagari.split('\n').list(), spans).encode(),
+    )
+    expect run_command("out --refresh").stdout
+      == "nadan: refrain in 5 lines: क्या है\nrefreshed 1 poem, 1 changed\n{total}"
+  })
+}
