@@ -49,16 +49,28 @@ test "either writer's poem is listed by the rhyme that closes it" (first_lines: 
   expect entry_by_hand(text, "mein") == entry("mein", "aab", "a")
 }
 
-// Each of these is a letter of its own, though many share a mark, or differ only in one.
-table Written | text: Str {
+// Each of these is a letter of its own, though many share a mark, or differ only in one. A
+// vowel's sign can also be written `in_full`.
+table Written | text: Str | in_full: Str = "" {
   ja          | "ज"
   za          | "ज\u{93c}"
   fa          | "\u{95e}"
   half_ja     | "ज\u{94d}"
   half_za     | "ज\u{93c}\u{94d}"
   half_ta     | "त\u{94d}"
-  aa_sign     | "\u{93e}"
-  e_sign      | "\u{947}"
+  a           | "अ"
+  aa          | "\u{93e}" | "आ"
+  i           | "\u{93f}" | "इ"
+  ii          | "\u{940}" | "ई"
+  u           | "\u{941}" | "उ"
+  uu          | "\u{942}" | "ऊ"
+  ri          | "\u{943}" | "ऋ"
+  e           | "\u{947}" | "ए"
+  ai          | "\u{948}" | "ऐ"
+  o           | "\u{94b}" | "ओ"
+  au          | "\u{94c}" | "औ"
+  candra_o    | "ऑ"
+  candra_sign | "\u{949}"
   anusvara    | "\u{902}"
   candrabindu | "\u{901}"
   t           | "t"
@@ -85,7 +97,16 @@ fn shared_end(all: [List<Written>]) -> [Written] {
   all[0].last_items(size)
 }
 
-fn spelled(letters: [Written]) -> Text { unicode.nfc(letters.map(letter => letter.text).join("")) }
+// `are_in_full` has a choice for each letter, counting from the last.
+fn spelled(letters: [Written], are_in_full: [Bool]) -> Text {
+  var text = ""
+  for at, letter in letters {
+    is_in_full = are_in_full[letters.size - 1 - at] and letter.in_full != ""
+    text.add(if is_in_full { letter.in_full } else { letter.text })
+  }
+
+  unicode.nfc(text)
+}
 
 test "just the couplets that share a whole letter rhyme, and show whole letters" (seed: u64) {
   var rng = random.new(seed)
@@ -96,8 +117,9 @@ test "just the couplets that share a whole letter rhyme, and show whole letters"
       List.filled_by(1 + rng.below(3), _ => Written.all[from + rng.below(3)])
     })
 
+    forms = endings.map(_ => List.filled_by(3, _ => rng.below(3) > 0))
     pairs = List.filled_by(endings.size, at => {
-      "bezar\nw{at}{spelled(endings[at])}{["", "\u{650}"][rng.below(2)]} hai"
+      "bezar\nw{at}{spelled(endings[at], forms[at])}{["", "\u{650}"][rng.below(2)]} hai"
     })
 
     rhyming = endings.filter(word => {
@@ -110,7 +132,17 @@ test "just the couplets that share a whole letter rhyme, and show whole letters"
     }
 
     if rhyming.is_empty() { continue }
-    expect Entry.new("a", poem, Variants.empty()) == entry("hai", spelled(shared_end(rhyming)), "a")
+
+    // A vowel is only shown in full if every rhyming word has it so.
+    var are_in_full = [true; 3]
+    for at, word in endings {
+      for back in 0..3 {
+        if rhyming.has(word) and not forms[at][back] { are_in_full[back] = false }
+      }
+    }
+
+    expect Entry.new("a", poem, Variants.empty())
+      == entry("hai", spelled(shared_end(rhyming), are_in_full), "a")
   }
 }
 

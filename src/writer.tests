@@ -235,6 +235,11 @@ test "a mark inside a refrain still affects a match" {
   check("ہوا [کیا ہے] / دوا [کیا ھے] / اور / ماجرا کیا ھَے / اور / دعا [کیا ہے]", "ہے = ھے")
 }
 
+test "a vowel only counts as its sign in a rhyme" {
+  check("दवा [हुआ] / वफ़ा [हुआ] / और / सज़ा हु\u{93e} / और / अदा [हुआ]")
+  check("गई [है] / गी [है] / और / गई [है]")
+}
+
 test "an ulta pesh or a khari zabar doesn't hide a rhyme" {
   check("کہ تو\u{657} [کیا ہے] / گفتگو [کیا ہے] / اور / تند خو [کیا ہے]")
   check("تسلی [نہ ہوا] / معنی [نہ ہوا] / اور / لب عیسی\u{670} [نہ ہوا] / اور / راضی [نہ ہوا]")
