@@ -30,6 +30,7 @@
 - Of several possible refrains, the one that follows the most different words wins. A tie goes to the one in both lines of the opening couplet, then to one with a written rhyme, then to the one that closes more couplets, then to the longer in bytes, and last to the one that's met first.
 - Words rhyme in writing if they end in the same letter, ignoring Urdu's optional marks, which are all but madda and hamza. Variants don't apply to this. If a poem has no written rhyme, the refrain alone is its pattern.
 - A nukta, halant, accent, madda or hamza is part of the letter that it's typed after, so ज़ rhymes with neither फ़ nor ज. Devanagari's vowel signs, nasal signs and visarga are letters of their own, and so is ء.
+- Each of आ इ ई उ ऊ ऋ ए ऐ ओ औ is the same letter as its own sign, for rhyme only. That includes finding a double-spaced poem's title, but not matching a refrain or telling two words apart. Where the rhyming words write a vowel both ways, the index shows the sign.
 - A couplet's first line is only shortened if both of its lines follow the pattern, except in a correction whose words don't close most couplets.
 - A word ends at any whitespace, or at sentence punctuation such as ، or ؟. A hyphen, an apostrophe, a Roman full stop or a zero-width character doesn't end one, so a refrain that's joined to its rhyme word stays in full.
 - Spaces, hyphens, zero-width characters, tatweel, punctuation around words, verse numbers and Unicode composition don't affect a match. Case, vowel marks and Arabic forms of Urdu letters do, so list those as variants. A digit that touches a word's letters, as in `hai2`, is part of the word, unless it's raised, as in `hai²`.

@@ -102,7 +102,7 @@ The rules about a poem's lines are proved for its stored form, just before this 
 - **One refrain.** When a refrain is found for you, every shortened line ends in the same phrase, apart from spacing and your variants, and has the written rhyme before it if the poem has one. Each couplet's second line that ends that way is shortened, and so is its first line if that does too. Every other line is kept in full.
 - **No refrain without a sign.** A refrain that's found for you either follows a written rhyme in most couplets, or is in both lines of the opening one. If none is found, none is stored. Which phrase wins, that one is found when it should be, and the other rules in NOTES.md against mistaking a rhyme for a refrain are only tested.
 - **The opening couplet's rhyme.** If the opening couplet ends in two different words, and neither line ends in the letters of a newly found refrain, that refrain never rhymes with both, as `dil` does with `manzil` and `mehfil`. That goes for each spelling that's stored. Which words count as different is only tested.
-- **A written rhyme,** in the three rules above, means that the words end in the same letter, with the same marks attached to it, apart from optional marks. Which marks are optional, and which are attached like the dot in ज़, is only tested.
+- **A written rhyme,** in the three rules above, means that the words end in the same letter, with the same marks attached to it, apart from optional marks. A Devanagari vowel counts as its sign. Which marks are optional, which are attached like the dot in ज़, and which vowel has which sign are only tested.
 - **A correction** shortens just the lines that end in your words, apart from spacing and your variants, and keeps in full a couplet that departs from most. With `--no-refrain`, it shortens none. The proofs of the text and of whole words cover it too. Refusing words that no line ends in is only tested.
 - **A review** saves no file and makes no folder. That taking its turn with other runs makes no file either is only tested.
 - **A refresh** makes no folder. A poem that it saves is made from that file's own text, with this run's variants, so the rules above for a refrain that's found for you cover it too.

@@ -20,14 +20,31 @@ fn is_attached_mark(char: Char) -> Bool {
     and (is_nukta_or_halant or unicode.script(char) is :inherited | :arabic)
 }
 
-// A character and the marks that are attached to it.
+// Devanagari writes a vowel as a sign after a consonant, and otherwise in full.
+fn as_sign(char: Char) -> Char {
+  match char {
+    'आ' => '\u{93e}'
+    'इ' => '\u{93f}'
+    'ई' => '\u{940}'
+    'उ' => '\u{941}'
+    'ऊ' => '\u{942}'
+    'ऋ' => '\u{943}'
+    'ए' => '\u{947}'
+    'ऐ' => '\u{948}'
+    'ओ' => '\u{94b}'
+    'औ' => '\u{94c}'
+    else => char
+  }
+}
+
+// A character and the marks that are attached to it. A Devanagari vowel is always its sign.
 pub type Letter = List<Char>
 
 // Two words rhyme in writing if this is the same for both.
 pub spec fn final_letter(word: Str) -> [Char]? {
   chars = word.chars.remaining().filter(char => not is_optional_mark(char))
   start = try chars.find_last_where(char => not is_attached_mark(char))
-  chars[start..]
+  chars[start..].map(char => as_sign(char))
 }
 
 pub fn last_letter(word: Str) -> Letter? {
@@ -35,7 +52,7 @@ pub fn last_letter(word: Str) -> Letter? {
 
   chars = word.char_list().filter(char => not is_optional_mark(char))
   start = try chars.find_last_where(char => not is_attached_mark(char))
-  chars[start..]
+  chars[start..].map(char => as_sign(char))
 }
 
 // Whether something that's seen `count` times in `total` is a poem's pattern, and not chance.
@@ -71,14 +88,24 @@ pub fn shared_letter(rhyme_words: [Text], total: Size) -> Letter? {
 }
 
 // Returns the longest ending of the words that have the shared letter, or "" if there isn't one.
+// A vowel that they write both ways is shown as its sign.
 pub fn written_ending(rhyme_words: [Text]) -> Text {
   letter = shared_letter(rhyme_words, rhyme_words.size) else return ""
-  rhyming = rhyme_words.filter(word => last_letter(word) == letter).map(word => without_marks(word))
-  for (at, char) in unicode.char_indices(rhyming[0]) {
-    if is_attached_mark(char) { continue }
-    ending = rhyming[0][at..]
-    if rhyming.all(word => word.ends_with(ending)) { return ending }
+  rhyming = rhyme_words
+    .filter(word => last_letter(word) == letter)
+    .map(word => without_marks(word).char_list().reversed())
+
+  var backward = List<Char>()
+  for at, char in rhyming[0] {
+    if not rhyming.all(word => word.get(at) is some(own) and as_sign(own) == as_sign(char)) {
+      break
+    }
+
+    backward.push(if rhyming.all(word => word[at] == char) { char } else { as_sign(char) })
   }
 
-  panic("the words share their last letter")
+  // A mark that the words share may be attached to letters that they don't.
+  start = backward.find_last_where(char => not is_attached_mark(char))
+    else panic("the words share their last letter")
+  backward[..start + 1].reversed().map(char => "{char}").join("")
 }

@@ -20,11 +20,12 @@ test "every Arabic mark is optional but madda and hamza, and nothing else is" {
   }
 }
 
-test "in Devanagari, only a nukta, a halant or an accent is part of the letter before it" {
+test "in Devanagari, only a nukta, halant or accent joins a letter, and ten vowels have signs" {
   for code in 0x900..=0x97f {
     char = Char.of(u32(code)) else panic("it's in the Devanagari block")
     is_attached = code is 0x93c | 0x94d | 0x951..=0x954
-    expected: Letter = if is_attached { ['ज', char] } else { [char] }
+    sign = "आइईउऊऋएऐओऔ".char_list().find(char).map(at => "ािीुूृेैोौ".char_list()[at])
+    expected: Letter = if is_attached { ['ज', char] } else { [sign else char] }
     expect last_letter("राज{char}") == expected
   }
 }
@@ -60,4 +61,9 @@ test "a written ending never starts inside a letter" {
   expect written_ending(["सज़ा", "वफ़ा"]) == "ा" and written_ending(["सज़ा", "मजा"]) == "ा"
   expect written_ending(["दर्द", "शब्द"]) == "द" and written_ending(["दर्द", "सर्द"]) == "र्द"
   expect written_ending(["राज़", "साफ़"]) == "" and written_ending(["राज़", "आज"]) == ""
+}
+
+test "a written ending has a vowel's sign just where the words write it both ways" {
+  expect written_ending(["हुआ", "दवा", "दुआ"]) == "ा" and written_ending(["हुआ", "दुआ"]) == "\u{0941}आ"
+  expect written_ending(["आए", "जाए"]) == "ाए" and written_ending(["आईं", "गईं", "थीं"]) == "ीं"
 }
