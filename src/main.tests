@@ -1133,3 +1133,48 @@ test "a Devanagari vowel rhymes with its own sign" with scenarios {
       == "nadan: refrain in 5 lines: क्या है\nrefreshed 1 poem, 1 changed\n{total}"
   })
 }
+
+const liye = """
+  دل دکھانے کے لئے
+  چھوڑ کے جانے کے لئے
+  کچھ اور
+  منانے کیلئے
+
+  """
+
+const ranjish = """
+  رنجش ہی سہی دل ہی دکھانے کے لئے آ
+  آ پھر سے مجھے چھوڑ کے جانے کے لئے آ
+  کچھ تو مرے پندار محبت کا بھرم رکھ
+  تو بھی تو کبھی مجھ کو منانے کیلئے آ
+
+  """
+
+test "a listed phrase is found and corrected with a variant of one of its words" with scenarios {
+  total = "indexed 2 poems, 2 with a refrain\n"
+  with_tool(() => {
+    write_file("liye.txt", liye)
+    write_file("ranjish.txt", ranjish)
+    write_file("list", "کے لیے = کیلئے\nلیے = لئے\n")
+    expect run_command("out liye.txt ranjish.txt --variants list") == CommandResult {
+      stdout: "liye: refrain in 3 lines: کے لئے\nranjish: refrain in 3 lines: کے لئے آ\n{total}",
+    }
+
+    expect index_rows() == ["کے لیے,انے,liye", "کے لیے آ,انے,ranjish"]
+    expect run_command("out --correct ranjish --refrain 'کے لئے آ' --variants list")
+      == CommandResult { stdout: "ranjish: corrected, refrain in 3 lines: کے لئے آ\n{total}" }
+    expect expanded("liye") == liye and expanded("ranjish") == ranjish
+  })
+}
+
+test "a listed phrase has one heading, whichever variants its words have" with scenarios {
+  (list, heading) =
+    each(("لیے = لئے\nکیلئے = کے لیے", "کیلئے"), ("لئے = لیے\nکے لیے = کیلئے", "کے لیے"))
+  with_tool(() => {
+    write_file("x.txt", liye.replace("کیلئے", "کے لیے").replace("لئے", "لیے"))
+    write_file("y.txt", liye.replace("کیلئے", "کے لئے"))
+    write_file("list", list)
+    expect run_command("out x.txt y.txt --variants list").exit_code == 0
+    expect index_rows() == ["{heading},انے,x", "{heading},انے,y"]
+  })
+}
