@@ -1,3 +1,5 @@
+import random
+
 fn standard_of(list: Str, phrase: Str) -> Text { Variants.parse(list).standard(words.keys(phrase)) }
 
 fn starts(list: Str, phrase: Str, letters: Str) -> List<Size> {
@@ -59,6 +61,70 @@ test "spellings match just if a chain of lines links them" (lines: List<(Spellin
     expect listed.standard([spelling.name]) == standard.name
     for other in Spelling.all {
       expect listed.pattern([spelling.name]).starts_in(other.name).has(0) == linked.has(other)
+    }
+  }
+}
+
+// The lines that are left when any that share a spelling have been merged into the earliest.
+fn merged(lines: [Set<Text>]) -> List<Set<Text>> {
+  for at, line in lines {
+    earlier = lines[..at].find_where(other => other.has_any(line)) else continue
+    var fewer = lines[..at] + lines[at + 1..]
+    fewer[earlier].add_all(line)
+    return merged(fewer)
+  }
+
+  lines
+}
+
+// Every way to write `phrase` without spaces, with a variant in the place of any of its words.
+fn mixes(phrase: [Text], lines: [Set<Text>]) -> Set<Text> {
+  if phrase.is_empty() { return Set.of([""]) }
+
+  var all = Set<Text>()
+  for end in 1..=phrase.size {
+    run = phrase[..end].join("")
+    ways = lines.first_where(line => line.has(run))?.keys() else [run]
+    for rest in mixes(phrase[end..], lines) { all.extend(ways.map(way => way + rest)) }
+  }
+
+  all
+}
+
+// Some words are others joined, so that two phrases can have the same letters.
+const vocabulary: List<Text> = ["a", "b", "c", "d", "e", "f", "ab", "bc", "cd"]
+
+fn draw_phrase(edit rng: random.Rng) -> List<Text> {
+  List.filled_by([1, 1, 1, 2, 2, 3][rng.below(6)], _ => copy vocabulary[rng.below(vocabulary.size)])
+}
+
+test "a list works as if its phrases had every mix of their words' variants listed" (seed: u64) {
+  var rng = random.new(seed)
+  lines = List.filled_by(1 + rng.below(5), _ => List.filled_by(2, _ => draw_phrase(edit rng)))
+  listed =
+    Variants.parse(lines.map(line => line.map(phrase => phrase.join(" ")).join(" = ")).join("\n"))
+
+  written = merged(lines.map(line => Set.of(line.map(phrase => phrase.join("")))))
+  groups = merged(lines.map(line => mixes(line[0], written).union(mixes(line[1], written))))
+  for group in groups {
+    first = lines.first_where(line => group.has(line[0].join(""))) else panic("it has a line")
+    for spelling in group { expect listed.standard([spelling]) == first[0].join(" ") }
+  }
+
+  phrases = lines.flat_map(line => line) + List.filled_by(5, _ => draw_phrase(edit rng))
+  for phrase in phrases {
+    (pattern, spellings) = (listed.pattern(phrase), mixes(phrase, groups))
+    for other in phrases {
+      // A phrase can have thousands of spellings, so a few are drawn.
+      others = mixes(other, groups).keys()
+      for _ in 0..5 {
+        letters = others[rng.below(others.size)]
+        expect pattern.starts_in(letters).sorted()
+          == List.filled_by(letters.size, at => at).filter(at => spellings.has(letters[at..]))
+        expect (listed.plain_form(letters) == listed.plain_form(phrase.join("")))
+          == (letters == phrase.join("")
+            or groups.any(group => group.has(letters) and group.has(phrase.join(""))))
+      }
     }
   }
 }
