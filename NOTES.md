@@ -35,6 +35,7 @@
 - A word ends at any whitespace, or at sentence punctuation such as ، or ؟. A hyphen, an apostrophe, a Roman full stop or a zero-width character doesn't end one, so a refrain that's joined to its rhyme word stays in full.
 - Spaces, hyphens, zero-width characters, tatweel, punctuation around words, verse numbers and Unicode composition don't affect a match. Case, vowel marks and Arabic forms of Urdu letters do, so list those as variants. A digit that touches a word's letters, as in `hai2`, is part of the word, unless it's raised, as in `hai²`.
 - Variants apply to whole words. One that's joined to another word of the refrain only matches if the opening line or some couplet's second line has those words apart. Lines of the list that share a spelling are merged.
+- A listed phrase also counts as listed, on the same line, with variants in the places of any of its words, singly or several together. That holds wherever variants apply, and can merge two lines. Only variants that are written in the list are put in a phrase.
 - A line with no letters ends a stanza, unless the whole poem is double-spaced. Each stanza is paired from its top, and a line that's left over is kept in full.
 - If a double-spaced poem has an odd number of lines, the first is a title, unless more couplets end in one letter with it than without. If the number is even, it's only a title if every couplet then ends in one letter, and that's more than did before.
 - Spaces, punctuation and verse numbers around a stored refrain's words aren't words, so storing the poem again may move them out of the refrain.

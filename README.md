@@ -16,7 +16,7 @@ Building needs Python 3.11 and a C compiler. Keep the program beside the folder 
 - **A poem** is a UTF-8 file, in Urdu, Devanagari or Roman script, with two lines for each couplet. Blank lines between couplets are optional, but a title needs one after it, as does a poet's name under it. NAME.txt is stored as NAME.ghazal.json. A different text with that name is refused, unless you pass `--replace`.
 - **A poem that you supply again** is left byte for byte if any word would drop out of its stored refrain, in any line. The run prints `NAME: kept the stored refrain in N lines: REFRAIN`, which is no failure. Otherwise whatever is found now is stored, unless the file has added fields. With `--replace`, it always is, unless you've corrected the poem. The old writer's files don't say who chose their refrain, so one that was entered there can still be lengthened, or found in more lines.
 - **A field that you add** to a stored file, such as `"poet"` at the top or `"note"` in a line, makes a run leave that file byte for byte, unless it corrects that poem. If you supply the poem again, the run prints `NAME: kept the stored file, which has added fields`, which is no failure, and indexes it as it's stored. `--replace` stores it afresh, without those fields, unless it's the text of a corrected poem.
-- **The variants** are lines such as `hai = hay = he`. A spelling may have several words, and `#` starts a comment.
+- **The variants** are lines such as `hai = hay = he`. A spelling may have several words, and `#` starts a comment. Such a phrase also counts as listed with its words' own variants, so with `kyun kar = kaise` and `kyun = kyon`, `kyon kar` matches `kaise`. Limits says how far that goes.
 - **The index,** refrain-index.csv, lists the poems by refrain and written rhyme ending, as in `ki si hai,ab,hasti`. Refrains that differ only in spaces or hyphens are shown in the form that most of their poems have. Each run but a review rebuilds it from the whole folder, including the old writer's files, so pass the same variants each time. With no poems, that's all that a run does.
 - **The exit code** is 1 if some poem couldn't be stored, corrected, refreshed, reviewed or indexed, though the others were, and 2 if the run couldn't start.
 
@@ -91,11 +91,13 @@ A refrain is judged from the writing alone, and storing a poem gives no warning 
 
 The poem's text is exact all the same. To mend a wrong refrain, use `--correct`.
 
+**Variants go into a listed phrase for one step only.** With the lines `kyun kar = kaise`, `kyun = kyon` and `kaise ho = kaiso`, that step adds `kyon kar` to the first and `kyun kar ho` to the third. `kyon kar ho` would take two steps to match `kaiso`, so list it on the third line yourself.
+
 ## What you can rely on
 
 **Proved,** with where each proof stops
 
-The rules about a poem's lines are proved for its stored form, just before this program writes it as JSON. They don't cover a file that's left as it is, such as one from the old writer. Some steps around them are only tested: pairing the lines into couplets, reading your variants, passing those on when a poem is supplied or corrected, and writing the same shortened lines into the file.
+The rules about a poem's lines are proved for its stored form, just before this program writes it as JSON. They don't cover a file that's left as it is, such as one from the old writer. Some steps around them are only tested: pairing the lines into couplets, reading your variants and working out which spellings they link, passing them on when a poem is supplied or corrected, and writing the same shortened lines into the file.
 
 - **The text.** Each line of a poem's stored form expands to exactly the line that was supplied, and none is added or lost. No spelling of a refrain is stored twice. The saved file's text is checked on every run.
 - **Whole words.** A refrain never starts or ends inside a word. It has a word before it, and no letter after it. A verse number, as in `hai(1)`, isn't part of a word. Which characters are letters or digits, and which end a word, is only tested.
@@ -118,6 +120,7 @@ The rules about a poem's lines are proved for its stored form, just before this 
 
 **Only tested**
 - Which refrain is found, and that a poem without one gets none. These are judged from the writing alone. The search is compared with a plain one on generated poems.
+- Which spellings your variants link. Generated lists are compared with a plain model that writes out each phrase with every variant of its words.
 - That a good poem is accepted and indexed, that a damaged file is reported, and the exit codes.
 - Which doubts a review prints. They're compared with a plain reading of the rules on generated poems.
 - That a correction writes the mark, and keeps each added field or is refused. This is tested with drawn names, values and places.

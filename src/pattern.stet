@@ -1,134 +1,34 @@
 // Matches a phrase against the end of a line, in any of its spellings.
 part of variants
 
-// One way to write a phrase's words from `start` up to some later word.
-type Piece { start: Size, letters: Text }
-
-// All the ways to write one phrase. `pieces[i]` has those that end with word i. They're combined
-// while matching, since a list of the combinations would grow exponentially.
-pub type Pattern { pieces: List<List<Piece>> }
-  claim every at, ways in @pieces {
-    every way in ways { way.start <= at }
-  }
-
-// Whether some pieces, one after another, make `letters` from `offset` on.
-pub spec fn Pattern.matches(self, letters: [u8], offset: Int, word: Int) -> Bool {
-  decreases @pieces.size - word
-
-  if not 0 <= word < @pieces.size { return offset == letters.size }
-
-  any last in word..@pieces.size {
-    any way in @pieces[last] {
-      way.start == word
-        and appears_at(letters, way.letters, offset)
-        and @matches(letters, offset + way.letters.size, last + 1)
-    }
-  }
+// `runs[i]` has the listed runs of the phrase's words that end with word i. Their spellings are
+// combined while matching, since a list of the combinations would grow exponentially.
+pub type Pattern {
+  pub readonly phrase: [Text],
+  pub readonly listed: read Variants,
+  runs: List<List<Ending>>,
 }
-
-// Whether `ways` has just the pieces that end with the word at `last`.
-spec fn Variants.are_pieces(self, ways: [Piece], phrase: [Text], last: Int) -> Bool {
-  0 <= last < phrase.size
-    and (every way in ways {
-      way.start <= last and @ways_to_write(phrase[way.start..last + 1]).has(way.letters)
-    })
-    and every start in 0..=last {
-      every letters in @ways_to_write(phrase[start..last + 1]) {
-        any way in ways { way.start == start and way.letters == letters }
-      }
-    }
-}
-
-proof fn matches_is_spells(
-  listed: Variants,
-  phrase: [Text],
-  pattern: Pattern,
-  letters: [u8],
-  word: Int,
-) {
-  require pattern.pieces.size == phrase.size and 0 <= word <= phrase.size
-  require every last, ways in pattern.pieces { listed.are_pieces(ways, phrase, last) }
-  claim every offset in 0..=letters.size {
-    pattern.matches(letters, offset, word) == listed.spells(phrase, letters, offset, word)
+  claim @runs.size == @phrase.size and every last, endings in @runs {
+    @listed.spellings.are_word_endings(endings, @phrase[..last + 1])
   }
-
-  decreases phrase.size - word
-
-  prove every last in word..phrase.size {
-    every offset in 0..=letters.size {
-      pattern.matches(letters, offset, last + 1) == listed.spells(phrase, letters, offset, last + 1)
-    }
-  } by {
-    matches_is_spells(listed, phrase, pattern, letters, last + 1)
-  }
-}
-
-// Whether this matches every spelling of `phrase`, and nothing else.
-pub spec fn Pattern.is_for(self, phrase: [Text], listed: Variants) -> Bool {
-  every letters: List<u8> {
-    every offset in 0..=letters.size {
-      @matches(letters, offset, 0) == listed.spells(phrase, letters, offset, 0)
-    }
-  }
-}
 
 pub fn Variants.pattern(self, phrase: [Text]) -> Pattern {
-  claim result.is_for(phrase, self)
+  claim result.phrase == phrase and identical(result.listed, self)
 
-  var pieces = List<List<Piece>>()
-  for last in 0..phrase.size {
-    invariant pieces.size == last and every at, ways in pieces { @are_pieces(ways, phrase, at) }
-
-    pieces.push(@pieces_ending_at(phrase, last))
-  }
-
-  pattern = Pattern { pieces }
-  prove every letters: List<u8> {
-    every offset in 0..=letters.size {
-      pattern.matches(letters, offset, 0) == @spells(phrase, letters, offset, 0)
-    }
-  } by {
-    matches_is_spells(self, phrase, pattern, letters, 0)
-  }
-
-  pattern
+  runs = List.filled_by(phrase.size, last => @spellings.word_endings(phrase[..last + 1]))
+  Pattern { phrase, listed: self, runs }
 }
 
-fn Variants.pieces_ending_at(self, phrase: [Text], last: Size) -> List<Piece> {
-  require last < phrase.size
-  claim @are_pieces(result, phrase, last)
+// Whether `letters` from `offset` on are a spelling of the phrase from `word` on.
+pub spec fn Pattern.matches(self, letters: [u8], offset: Int, word: Int) -> Bool {
+  @listed.spells(@phrase, letters, offset, word)
+}
 
-  var ways: List<Piece> = [Piece { start: last, letters: phrase[last] }]
-  endings = @listed_endings(phrase[..last + 1])
-  prove every start in 0..=last { phrase[..last + 1][start..] == phrase[start..last + 1] }
-  for done, (start, group) in endings {
-    invariant ways.has(Piece { start: last, letters: phrase[last] })
-    invariant every way in ways {
-      way.start <= last and @ways_to_write(phrase[way.start..last + 1]).has(way.letters)
-    }
+// A word of the phrase, and the byte of a line at which it starts.
+type Place { word: Size, offset: Size }
 
-    invariant every ending in endings[..done] {
-      every letters in @groups[ending.1].spellings {
-        any way in ways { way.start == ending.0 and way.letters == letters }
-      }
-    }
-
-    spec before = ways
-    for at, letters in @groups[group].spellings {
-      invariant every way in before { ways.has(way) }
-      invariant every way in ways {
-        way.start <= last and @ways_to_write(phrase[way.start..last + 1]).has(way.letters)
-      }
-
-      invariant every added in @groups[group].spellings[..at] {
-        any way in ways { way.start == start and way.letters == added }
-      }
-
-      ways.push_unique(Piece { start, letters })
-    }
-  }
-
-  ways
+spec fn has_place(places: [Place], word: Int, offset: Int) -> Bool {
+  any place in places { place.word == word and place.offset == offset }
 }
 
 // Returns each offset from which the rest of `letters`, a line with no spaces, spells the phrase.
@@ -138,72 +38,115 @@ pub fn Pattern.starts_in(self, letters: [u8]) -> List<Size> {
     if @matches(letters, offset, 0) { result.has(offset) }
   }
 
-  // `offsets[i]` has the answer for the phrase's words from i on.
-  var offsets = List.filled(@pieces.size + 1, List<Size>())
-  offsets[@pieces.size].push(letters.size)
-  for at, ways in reverse @pieces {
-    invariant @are_starts(offsets, letters)
-    invariant at < @pieces.size or offsets[at].has(letters.size)
+  // The rest of the line spells the rest of the phrase from each of these.
+  var places: List<Place> = [Place { word: @phrase.size, offset: letters.size }]
+  for at in reverse 0..@phrase.size {
+    invariant @all_match(places, letters) and every place in places { place.word <= at }
+    invariant at < @phrase.size or has_place(places, at, letters.size)
     invariant every word in 0..=at {
-      every last in at..@pieces.size {
-        every way in @pieces[last] {
-          every offset in 0..=letters.size {
-            if way.start == word
-                and appears_at(letters, way.letters, offset)
-                and @matches(letters, offset + way.letters.size, last + 1) {
-              offsets[word].has(offset)
+      every last in at..@phrase.size {
+        every offset in 0..=letters.size {
+          every end in offset..=letters.size {
+            if @is_piece(word, last, letters, offset, end) and @matches(letters, end, last + 1) {
+              has_place(places, word, offset)
             }
           }
         }
       }
     }
 
-    ends = replace(edit offsets[at + 1], [])
-    prove every end in 0..=letters.size { ends.has(end) == @matches(letters, end, at + 1) }
-    add_starts(edit offsets, ways, letters, ends)
+    prove every end in 0..=letters.size {
+      has_place(places, at + 1, end) == @matches(letters, end, at + 1)
+    }
+
+    spec before = places
+    for done in 0..places.size {
+      invariant places.size >= before.size and places[..before.size] == before
+      invariant @all_match(places, letters) and every place in places { place.word <= at + 1 }
+      invariant every place in before[..done] {
+        if place.word == at + 1 { @has_pieces(places, at, letters, place.offset) }
+      }
+
+      Place { word, offset } = places[done]
+      if word == at + 1 { @add_starts(edit places, at, letters, offset) }
+    }
+
+    places.retain(place => place.word <= at)
   }
 
-  offsets[0]
+  places.map(place => place.offset)
 }
 
-spec fn Pattern.are_starts(self, offsets: [List<Size>], letters: [u8]) -> Bool {
-  every word, starts in offsets {
-    every offset in starts { offset <= letters.size and @matches(letters, offset, word) }
+spec fn Pattern.all_match(self, places: [Place], letters: [u8]) -> Bool {
+  every place in places {
+    place.offset <= letters.size and @matches(letters, place.offset, place.word)
   }
 }
 
-// Notes where each piece starts in `letters`, if it's written just before one of `ends`.
-fn add_starts(edit offsets: [List<Size>], ways: [Piece], letters: [u8], ends: [Size]) {
-  proved require every way in ways { way.start < offsets.size }
-  proved require every end in ends { end <= letters.size }
-  claim offsets.size == old offsets.size
-  claim every word in 0..offsets.size {
-    every offset in (old offsets)[word] { offsets[word].has(offset) }
+// Whether `letters[offset..end]` are a way to write the words from `word` to `last` in one piece.
+spec fn Pattern.is_piece(self, word: Int, last: Int, letters: [u8], offset: Int, end: Int) -> Bool {
+  0 <= word <= last < @phrase.size
+    and 0 <= offset <= end <= letters.size
+    and @listed.is_way_to_write(@phrase[word..last + 1], letters[offset..end])
+}
+
+spec fn Pattern.has_pieces(self, places: [Place], last: Int, letters: [u8], end: Int) -> Bool {
+  every word in 0..=last {
+    every offset in 0..=end {
+      if @is_piece(word, last, letters, offset, end) { has_place(places, word, offset) }
+    }
+  }
+}
+
+// Adds the start of each piece that ends with the word at `last`, and is written just before `end`.
+fn Pattern.add_starts(self, edit places: List<Place>, last: Size, letters: [u8], end: Size) {
+  proved require last < @phrase.size and end <= letters.size
+  claim @has_pieces(places, last, letters, end)
+  claim places.size >= old places.size and places[..old places.size] == old places
+  claim every place in places {
+    (old places).has(place) or @is_piece(place.word, last, letters, place.offset, end)
   }
 
-  claim every word in 0..offsets.size {
-    every offset in offsets[word] {
-      (old offsets)[word].has(offset) or any way in ways {
-        way.start == word
-          and appears_at(letters, way.letters, offset)
-          and ends.has(offset + way.letters.size)
+  prove every word in 0..=last { @phrase[..last + 1][word..] == @phrase[word..last + 1] }
+  prove every offset in 0..=end { letters[..end][offset..] == letters[offset..end] }
+  if letters[..end].ends_with(@phrase[last]) {
+    places.push_unique(Place { word: last, offset: end - @phrase[last].size })
+  }
+
+  if @runs[last].is_empty() { return }
+
+  endings = @listed.spellings.endings(letters[..end])
+  spec before = places
+  for at, written in endings {
+    invariant places.size >= before.size and places[..before.size] == before
+    invariant every done in endings[..at] {
+      every run in @runs[last] {
+        if run.group == done.group { has_place(places, run.start, done.start) }
+      }
+    }
+
+    for run in @runs[last] {
+      if run.group == written.group {
+        places.push_unique(Place { word: run.start, offset: written.start })
       }
     }
   }
 
-  claim every end in ends {
-    every way in ways {
-      if appears_at(letters, way.letters, end - way.letters.size) {
-        offsets[way.start].has(end - way.letters.size)
+  prove every word in 0..=last {
+    every offset in 0..=end {
+      if @listed.spellings.group_of(lexicon.joined(@phrase[word..last + 1])) is some(group)
+          and @listed.spellings.group_of(letters[offset..end]) == group {
+        has_place(places, word, offset)
       }
     }
-  }
+  } by {
+    prove offset < end
+    prove any run in @runs[last] {
+      run.start == word and run.group == @listed.spellings.group_of(letters[offset..end])
+    }
 
-  for end in ends {
-    for way in ways {
-      if letters[..end].ends_with(way.letters) {
-        offsets[way.start].push_unique(end - way.letters.size)
-      }
+    prove any done in endings {
+      done.start == offset and done.group == @listed.spellings.group_of(letters[offset..end])
     }
   }
 }

@@ -220,7 +220,7 @@ fn candidates(poem: [Couplet], listed: Variants) -> List<Candidate> {
       // within reach of a listed spelling. That may be a different one in each couplet.
       bytes += keys[start].size
       in_reach.push(Ending { bytes, others: sharing[name] - closed_here })
-      in_reach.retain(ending => bytes - ending.bytes <= listed.longest_spelling)
+      in_reach.retain(ending => bytes - ending.bytes <= listed.longest_spelling())
       if not rhyme.is_pattern(1 + in_reach.sum(ending => ending.others), poem.size) { break }
     }
   }
@@ -294,25 +294,17 @@ fn occurrences_of(phrase: [Text], poem: [Couplet], listed: Variants) -> List<Occ
   for at, couplet in poem {
     invariant are_occurrences(found, poem[..at], phrase, none, listed)
 
-    second = start_of(pattern, couplet.second, proof_only(phrase), proof_only(listed)) else continue
-    found.push(Occurrence {
-      couplet: at,
-      first: start_of(pattern, couplet.first, proof_only(phrase), proof_only(listed)),
-      second,
-    })
+    second = start_of(pattern, couplet.second) else continue
+    found.push(Occurrence { couplet: at, first: start_of(pattern, couplet.first), second })
   }
 
   found
 }
 
 // Spaces inside the phrase don't count, but it has to begin where a word does.
-pub fn start_of(
-  pattern: Pattern,
-  verse: Verse,
-  phrase: ProofOnly<List<Text>>,
-  listed: ProofOnly<Variants>,
-) -> Start? {
-  proved require pattern.is_for(phrase, listed)
+pub fn start_of(pattern: Pattern, verse: Verse) -> Start? {
+  spec phrase = pattern.phrase
+  spec listed = pattern.listed
   claim result == phrase_start(verse, phrase, listed)
 
   prove every word in 1..verse.words.size {

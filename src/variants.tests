@@ -45,6 +45,34 @@ test "a long phrase of variants is matched without trying every mix" {
   expect starts("a = aa", "a ".repeat(60), "a".repeat(61)) == List.filled_by(32, offset => offset)
 }
 
+test "a listed phrase may have a variant of one of its words, or of several together" {
+  list = "x = ke liye aa\nliye = lie\nke = kay\nliye aa = lia"
+  expect standard_of(list, each("ke lie aa", "kay lie aa", "kaylieaa", "kay lia")) == "x"
+  expect starts(list, "x", "kaylieaa") == [0] and starts(list, "kay lie aa", "x") == [0]
+}
+
+test "a variant that's put in a phrase doesn't have its own words replaced" {
+  list = "kyun kar = kaise\nkyun = kyon\nkaise ho = kaiso"
+  expect starts(list, "kaise", "kyonkar") == [0] and starts(list, "kaiso", "kyunkarho") == [0]
+  expect starts(list, "kaiso", "kyonkarho").is_empty()
+  expect starts("{list} = kyon kar ho", "kaiso", "kyonkarho") == [0]
+}
+
+test "two lines are merged if mixes of their phrases are alike, though neither lists that mix" {
+  expect standard_of("x = a bc\ny = db e\na = d\nbc = bf\ne = f", "y") == "x"
+}
+
+test "a mix is one word with its phrase, with or without optional marks" {
+  listed = Variants.parse(each("کے لیے = کیلئے\nلیے = لئے", "کے لِیے = کیلئے\nلیے = لئے"))
+  expect listed.plain_form(each("کےلئے", "کےلِئے")) == listed.plain_form("کیلئے")
+}
+
+test "a long listed phrase has its words' variants without every mix being written out" {
+  list = "x = {"kya hai ".repeat(30)}\nkya = kia = kyaa\nhai = hay = he"
+  letters = "kiahaykyaahe".repeat(15)
+  expect standard_of(list, letters) == "x" and starts(list, "x", "dawa{letters}") == [4]
+}
+
 type Spelling = a | b | c | d | e | f
 
 test "spellings match just if a chain of lines links them" (lines: List<(Spelling, Spelling)>) {

@@ -239,7 +239,7 @@ fn spans_of_phrase(lines: [Str], phrase: [Text], listed: Variants) -> Map<Int, S
     }
 
     verse = Verse.of_line(position, line) else continue
-    start = refrain.start_of(pattern, verse, proof_only(phrase), proof_only(listed)) else continue
+    start = refrain.start_of(pattern, verse) else continue
     proof cuts_are_whole(lines, verse)
     spans[position] = span_from(start, verse)
   }

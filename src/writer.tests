@@ -68,6 +68,14 @@ test "a refrain is found even if its variants overlap, so that no shorter ending
   )
 }
 
+test "a refrain is found if a mix is longer than any spelling that's written in the list" {
+  check("hua [cccc dddd] / dawa [x] / i / ada [x]", "a b = x\na = cccc\nb = dddd")
+  check(
+    "one / hua [cc cc dd dd] / two / dawa [ee ee ff ff]",
+    "a b = x\na = cccc = eeee\nb = dddd = ffff",
+  )
+}
+
 test "the rhyme's letters aren't part of the refrain" {
   check("wo aata [hai] / wo jaata [hai] / bezar / wo gaata [hai]")
 }

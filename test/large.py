@@ -119,3 +119,14 @@ assert printed.startswith(b"refreshed 2,003 poems, 0 changed\n")
 for name, contents in stored.items():
     assert Path(f"refreshed/{name}.ghazal.json").read_bytes() == contents, name
     assert expand(contents) == texts[name], name
+
+# A listed phrase of 500 words has a variant of each, and so far more mixes than could be written out.
+phrase = words(500).split()
+spellings = [f"{word} = {word}0\n" for word in phrase] + [f"x = {' '.join(phrase)}\n"]
+Path("list").write_bytes(Path("list").read_bytes() + "".join(spellings).encode())
+endings = ["x"] + [" ".join(word + random.choice(["", "0"]) for word in phrase) for _ in range(4)]
+Path("mixed.txt").write_bytes("".join(f"{words(8)}\n{words(6)}ار {ending}\n" for ending in endings).encode())
+
+command = [os.environ["PROGRAM"], "mixed", "--variants", "list", "mixed.txt"]
+printed = subprocess.run(command, check=True, stdout=subprocess.PIPE).stdout
+assert printed.startswith(b"mixed: refrain in 5 lines: x\n")
