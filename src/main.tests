@@ -1178,3 +1178,51 @@ test "a listed phrase has one heading, whichever variants its words have" with s
     expect index_rows() == ["{heading},انے,x", "{heading},انے,y"]
   })
 }
+
+const hasti_in_two_spellings = """
+  hasti apni habab ki si hai
+  ye numaish sarab ki si hai
+  bar bar us ke dar pe jata hun
+  halat ab iztirab ki si hay
+
+  """
+
+test "an option that's given twice is named, and nothing is written" with scenarios {
+  (arguments, option) = each(
+    ("hasti.txt --variants a.list --variants b.list", "--variants"),
+    ("--review --variants=a.list --variants a.list", "--variants"),
+    ("--refresh --variants a.list --variants b.list", "--variants"),
+    ("--correct hasti --refrain 'ki si hai' --refrain 'ki si hay'", "--refrain"),
+    ("--correct a --no-refrain --correct hasti", "--correct"),
+  )
+  with_tool(() => {
+    write_file("hasti.txt", hasti_in_two_spellings)
+    write_file("a.list", "hai = hay\n")
+    write_file("b.list", "kya = kia\n")
+    expect run_command("out hasti.txt --variants a.list").stdout
+      == "hasti: refrain in 3 lines: ki si hai\nindexed 1 poem, 1 with a refrain\n"
+
+    (file, rows) = (read_file("out/hasti.ghazal.json"), index_rows())
+    for folder in ["out", "fresh"] {
+      run = run_command("{folder} {arguments}")
+      expect run.exit_code == 2 and run.stdout == ""
+      expect run.stderr.contains("{option} was given twice")
+    }
+
+    expect read_file("out/hasti.ghazal.json") == file and index_rows() == rows
+    expect run_command("fresh --review").exit_code == 2  // It's still missing.
+  })
+}
+
+test "a flag that's given twice counts once" with scenarios {
+  with_tool(() => {
+    expect run_command("out a.txt --replace --replace").exit_code == 0
+    for flags in [
+      "--review --review",
+      "--refresh --refresh",
+      "--correct a --no-refrain --no-refrain",
+    ] {
+      expect run_command("out {flags}").exit_code == 0
+    }
+  })
+}
