@@ -18,7 +18,7 @@ Building needs Python 3.11 and a C compiler. Keep the program beside the folder 
 - **A field that you add** to a stored file, such as `"poet"` at the top or `"note"` in a line, makes a run leave that file byte for byte, unless it corrects that poem. If you supply the poem again, the run prints `NAME: kept the stored file, which has added fields`, which is no failure, and indexes it as it's stored. `--replace` stores it afresh, without those fields, unless it's the text of a corrected poem.
 - **The variants** are lines such as `hai = hay = he`. A spelling may have several words, and `#` starts a comment. Such a phrase also counts as listed with its words' own variants, so with `kyun kar = kaise` and `kyun = kyon`, `kyon kar` matches `kaise`. Limits says how far that goes.
 - **The index,** refrain-index.csv, lists the poems by refrain and written rhyme ending, as in `ki si hai,ab,hasti`. Refrains that differ only in spaces or hyphens are shown in the form that most of their poems have. Each run but a review rebuilds it from the whole folder, including the old writer's files, so pass the same variants each time. With no poems, that's all that a run does.
-- **The exit code** is 1 if some poem couldn't be stored, corrected, refreshed, reviewed or indexed, though the others were, and 2 if the run couldn't start.
+- **The exit code** is 1 if some poem couldn't be stored, corrected, refreshed, reviewed or indexed, though the others were, and 2 if the run couldn't start. That includes giving `--variants`, `--correct` or `--refrain` twice: the run names the option, and writes nothing.
 
 The old module, legacy/ghazal_store.py, describes the file format. It expands a poem, or stores one with a refrain that you type:
 

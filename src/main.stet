@@ -286,7 +286,7 @@ fn main() -> u8 {
     }
   }
 
-  options = cli.read<Options>("ghazal") catch e { return cli.report(e) }
+  options = cli.read<Options>("ghazal", reject_repeats: true) catch e { return cli.report(e) }
   if repeated_name(options.poems) is some(name) {
     return io.report(2, "ghazal: two poems are both named {name}")
   }
