@@ -1,8 +1,5 @@
 # Notes
 
-## Open questions
-- Should a refresh update a file that has added fields, and carry them over as a correction does? For now it leaves that file byte for byte, as supplying the poem again does, and says so. So a poem with a `"poet"` only takes up a new spelling through `--correct`, or loses the field through `--replace`.
-
 ## Rules that must always hold
 1. My poem expands to exactly the text that I supplied, with its own spellings and spacing.
 2. A refrain is made of whole words, in every line that it's taken from.
@@ -24,7 +21,7 @@
 - A refrain is only found if it closes at least two couplets, and more than half of them.
 - Except in a correction, a couplet that has the refrain but not the written rhyme departs from the pattern. That includes a rhyme for the ear alone, such as ہ among words in ا.
 - A refrain needs a word before it in each line. One that's found also needs a sign that it isn't chance. Either both lines of the opening couplet have it after different words, or a written rhyme comes before it in most couplets.
-- If only the rhyme shows it, it must follow more different words than the poem has line endings that rhyme with it, counting itself. Otherwise it's taken for a rhyme word that's used again.
+- If only the rhyme shows it, it must follow more different words than the poem has line endings that rhyme with it, counting itself. Otherwise it's taken for a rhyme word that's used again. Those endings count as different even if they differ only in listed variants or optional marks.
 - A phrase is only a rhyme, however many couplets it closes, if the opening couplet's lines end in two different words that both rhyme with its last word, and neither line ends in it, in any listed spelling, even typed onto the word before. If the poem spells the phrase in several ways, it's enough that one of those rhymes.
 - Two words that differ only in listed variants, optional marks or both count as one word before a refrain, and when the opening couplet's last words are compared with each other. It doesn't matter whether the list has the marks. Within a refrain, marks affect a match.
 - Of several possible refrains, the one that follows the most different words wins. A tie goes to the one in both lines of the opening couplet, then to one with a written rhyme, then to the one that closes more couplets, then to the longer in bytes, and last to the one that's met first.
@@ -56,4 +53,6 @@
 - `--replace` doesn't overwrite a file that the disk fails to read, since it may hold a correction.
 - If a corrected file has since been damaged, and I supply the same text, `--replace` keeps it so long as this program or the old reader still gets that text from it, as when an editor has added a byte-order mark. It's reported until I mend or remove it. Any other damaged file is replaced.
 - Rules 8, 10 and 11 outrank a refresh. It leaves a file byte for byte if it's corrected, has added fields, or would lose a word of its refrain in any line, even if other lines would gain. That poem counts as refreshed but not changed, which is no failure. If it isn't corrected and would otherwise have changed, the reason goes to standard error, each time.
+- A refresh never carries added fields over as a correction does. So a poem with a `"poet"` only takes up a new spelling through `--correct`, or loses the field through `--replace`.
+- A false refrain that's already stored stays through a refresh, until I replace or correct it.
 - A poem that a refresh can't read or save is treated like a damaged one: it's reported and not counted, and the exit code is 1.

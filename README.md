@@ -93,6 +93,8 @@ The poem's text is exact all the same. To mend a wrong refrain, use `--correct`.
 
 **Variants go into a listed phrase for one step only.** With the lines `kyun kar = kaise`, `kyun = kyon` and `kaise ho = kaiso`, that step adds `kyon kar` to the first and `kyun kar ho` to the third. `kyon kar ho` would take two steps to match `kaiso`, so list it on the third line yourself.
 
+**A very long review holds up other runs** until its output has been read. So save it to a file before you make corrections from it. If you pipe it into them, each can wait for the other forever.
+
 ## What you can rely on
 
 **Proved,** with where each proof stops
