@@ -38,10 +38,7 @@ proof fn nothing_ends_in(lexicon: Lexicon, before: [u8], letters: [u8]) {
   claim lexicon.state_after(before + letters) is none
   decreases before.size
 
-  if before.size > 0 {
-    nothing_ends_in(lexicon, before[1..], letters)
-    prove (before + letters)[1..] == before[1..] + letters
-  }
+  if before.size > 0 { nothing_ends_in(lexicon, before[1..], letters) }
 }
 
 // A spelling that runs from `start` to the end of some letters, or of some words.
@@ -66,7 +63,6 @@ pub fn Lexicon.endings(self, letters: [u8]) -> List<Ending> {
     state = @states[state].after(byte) else {
       prove every earlier in 0..=start { @state_after(letters[earlier..]) is none } by {
         nothing_ends_in(self, letters[earlier..start], letters[start..])
-        prove letters[earlier..] == letters[earlier..start] + letters[start..]
       }
 
       break
@@ -105,10 +101,8 @@ pub fn Lexicon.word_endings(self, phrase: [Text]) -> List<Ending> {
     for at, byte in reverse key.bytes {
       invariant @state_after(key.bytes[at..] + later) == state
 
-      prove (key.bytes[at..] + later)[1..] == key.bytes[at + 1..] + later
       state = @states[state].after(byte) else {
         proof nothing_ends_in(self, key.bytes[..at], key.bytes[at..] + later)
-        prove key.bytes + later == key.bytes[..at] + (key.bytes[at..] + later)
         prove every earlier in 0..=start { @state_after(joined(phrase[earlier..])) is none } by {
           nothing_ends_in(self, joined(phrase[earlier..start]), joined(phrase[start..]))
           prove phrase[earlier..] == phrase[earlier..start] + phrase[start..]

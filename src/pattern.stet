@@ -107,8 +107,6 @@ fn Pattern.add_starts(self, edit places: List<Place>, last: Size, letters: [u8],
     (old places).has(place) or @is_piece(place.word, last, letters, place.offset, end)
   }
 
-  prove every word in 0..=last { @phrase[..last + 1][word..] == @phrase[word..last + 1] }
-  prove every offset in 0..=end { letters[..end][offset..] == letters[offset..end] }
   if letters[..end].ends_with(@phrase[last]) {
     places.push_unique(Place { word: last, offset: end - @phrase[last].size })
   }
@@ -129,24 +127,6 @@ fn Pattern.add_starts(self, edit places: List<Place>, last: Size, letters: [u8],
       if run.group == written.group {
         places.push_unique(Place { word: run.start, offset: written.start })
       }
-    }
-  }
-
-  prove every word in 0..=last {
-    every offset in 0..=end {
-      if @listed.spellings.group_of(lexicon.joined(@phrase[word..last + 1])) is some(group)
-          and @listed.spellings.group_of(letters[offset..end]) == group {
-        has_place(places, word, offset)
-      }
-    }
-  } by {
-    prove offset < end
-    prove any run in @runs[last] {
-      run.start == word and run.group == @listed.spellings.group_of(letters[offset..end])
-    }
-
-    prove any done in endings {
-      done.start == offset and done.group == @listed.spellings.group_of(letters[offset..end])
     }
   }
 }

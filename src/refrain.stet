@@ -292,6 +292,7 @@ fn occurrences_of(phrase: [Text], poem: [Couplet], listed: Variants) -> List<Occ
   pattern = listed.pattern(phrase)
   var found = List<Occurrence>()
   for at, couplet in poem {
+    // The claims already hold for the couplets so far.
     invariant are_occurrences(found, poem[..at], phrase, none, listed)
 
     second = start_of(pattern, couplet.second) else continue
@@ -306,11 +307,6 @@ pub fn start_of(pattern: Pattern, verse: Verse) -> Start? {
   spec phrase = pattern.phrase
   spec listed = pattern.listed
   claim result == phrase_start(verse, phrase, listed)
-
-  prove every word in 1..verse.words.size {
-    is_closed_by(verse, word, phrase, listed)
-      == (verse.offset_of(word) > 0 and pattern.matches(verse.letters, verse.offset_of(word), 0))
-  }
 
   first = pattern.starts_in(verse.letters)
     .filter_map(offset => Start.of(try verse.word_starting_at(offset)))
