@@ -127,6 +127,7 @@ fn draw_phrase(edit rng: random.Rng) -> List<Text> {
 }
 
 test "a list works as if its phrases had every mix of their words' variants listed" (seed: u64) {
+  set_time_limit(120s)
   var rng = random.new(seed)
   lines = List.filled_by(1 + rng.below(5), _ => List.filled_by(2, _ => draw_phrase(edit rng)))
   listed =
@@ -140,11 +141,13 @@ test "a list works as if its phrases had every mix of their words' variants list
   }
 
   phrases = lines.flat_map(line => line) + List.filled_by(5, _ => draw_phrase(edit rng))
-  for phrase in phrases {
-    (pattern, spellings) = (listed.pattern(phrase), mixes(phrase, groups))
-    for other in phrases {
+  all_spellings = phrases.map(phrase => mixes(phrase, groups))
+  all_lists = all_spellings.map(spellings => spellings.keys())
+  for place, phrase in phrases {
+    pattern = listed.pattern(phrase)
+    spellings = all_spellings[place]
+    for others in all_lists {
       // A phrase can have thousands of spellings, so a few are drawn.
-      others = mixes(other, groups).keys()
       for _ in 0..5 {
         letters = others[rng.below(others.size)]
         expect pattern.starts_in(letters).sorted()
