@@ -4,9 +4,11 @@ import server/scenarios {
   write_file,
 }
 import ./old_archive { OldArchive }
-
-const ghazal = "\u{feff}hua kya hai\r\ndawa kya  hai?\r\n\r\nbezar\r\nmajra kia hai"
-const plain = "ye manzil\nmera dil\nbezar\nwo mehfil\n"
+import ./testing/poems {
+  bazicha, chiragh, dil, dil_in_urdu, ghalat, ghazal, hasti, hasti_in_two_spellings, hasti_with_hay,
+  hua, jagat, later_couplet, liye, lone_couplet, nadan, nadan_in_devanagari, nadan_in_urdu, plain,
+  ranjish, saaf, saaz, safar, umeed,
+}
 
 fn with_tool(scene: fn()) {
   scenarios.run(
@@ -94,7 +96,7 @@ test "the index covers earlier runs and the old writer's poems" with scenarios {
 
 // The claims take it as given how a file's name becomes a poem's, and how that becomes a path.
 test "poems whose names are nearly alike each get a file and a row of their own" with scenarios {
-  poems: List<(Text, Text)> = [
+  named: List<(Text, Text)> = [
     ("A.txt", "A"),
     ("new/a.txt", "a"),
     ("a.ghazal.json", "a.ghazal.json"),
@@ -104,40 +106,15 @@ test "poems whose names are nearly alike each get a file and a row of their own"
     ("new/غزل.txt", "غزل"),
   ]
   with_tool(() => {
-    for (file, name) in poems {
+    for (file, name) in named {
       write_file(file, "the poem {name}")
       expect run_command("out {file} --replace").exit_code == 0
     }
 
-    for (_, name) in poems { expect expanded(name) == "the poem {name}" }
-    expect index_rows() == poems.map(((_, name)) => ",,{name}")
+    for (_, name) in named { expect expanded(name) == "the poem {name}" }
+    expect index_rows() == named.map(((_, name)) => ",,{name}")
   })
 }
-
-const lone_couplet = "hasti apni habab ki si hai\nye numaish sarab ki si hai\n"
-const later_couplet = "nazuki us ke lab ki kya kahiye\npankhuri ik gulab ki si hai\n"
-
-const nadan = """
-  dil-e-nadan tujhe hua kya hai
-  aakhir is dard ki dawa kya hai
-
-  ham hain mushtaq aur wo bezar
-  ya ilahi ye majra kia hai
-
-  """
-
-// The opening couplet rhymes only for the ear.
-const bazicha = """
-  بازیچۂ اطفال ہے دنیا مرے آگے
-  ہوتا ہے شب و روز تماشہ مرے آگے
-
-  اک کھیل ہے اورنگ سلیماں مرے نزدیک
-  اک بات ہے اعجاز مسیحا مرے آگے
-
-  ایماں مجھے روکے ہے جو کھینچے ہے مجھے کفر
-  کعبہ مرے پیچھے ہے کلیسا مرے آگے
-
-  """
 
 // Writes NAME.txt and has the old writer store it. Returns the stored file.
 fn store_by_hand(name: Str, text: Str, spellings: [Text]) -> Text {
@@ -218,43 +195,6 @@ test "a variant lengthens a refrain, and a run without it doesn't undo that" wit
   })
 }
 
-// Only the opening couplet shows that "dil" is a rhyme.
-const dil = """
-  bahut dur hai ab bhi manzil
-  ujad hi gai apni mehfil
-
-  kisi ne na puchha kabhi haal
-  tadapta raha hai mera dil
-
-  zamana badalta raha roz
-  na pighla kabhi bhi tera dil
-
-  ye kaisi sada aa rahi hai
-  ye toota hai ab kis ka dil
-
-  wo jis ne bhulaya tha ham ko
-  bhar aaya hai ab uska dil
-
-  """
-
-const dil_in_urdu = """
-  بہت دور ہے اب بھی منزل
-  اجڑ ہی گئی اپنی محفل
-
-  کسی نے نہ پوچھا کبھی حال
-  تڑپتا رہا ہے مرا دل
-
-  زمانہ بدلتا رہا روز
-  نہ پگھلا کبھی بھی ترا دل
-
-  یہ کیسی صدا آ رہی ہے
-  یہ ٹوٹا ہے اب کس کا دل
-
-  وہ جس نے بھلایا تھا ہم کو
-  بھر آیا ہے پھر اپنا دل
-
-  """
-
 test "a word that the opening couplet rhymes with isn't a refrain" with scenarios {
   with_tool(() => {
     write_file("dil.txt", dil)
@@ -293,6 +233,7 @@ table Run   | flags: Str {
 }
 
 type Endings = List<Ending> where it.size <= 6
+
 type Runs = List<Run> where 1 <= it.size <= 4
 
 // Each word that a file has as refrain, by its line and its place in that line.
@@ -337,8 +278,6 @@ test "a poem is stored again unless a word would leave its refrain" (endings: En
     }
   })
 }
-
-const hasti = "{lone_couplet}\n{later_couplet}"
 
 test "a file with added fields is kept and indexed as it is, until --replace" with scenarios {
   with_tool(() => {
@@ -823,34 +762,6 @@ test "whatever fails, a poem is corrected or as it was" with scenarios {
 }
 
 const spellings_of_hai = "hai = hay\nہے = ھے\n"
-const hasti_with_hay = "{hasti}\nbar bar us ke dar pe jata hun\nhalat ab iztirab ki si hay\n"
-
-const nadan_in_urdu = """
-  دل ناداں تجھے ہوا کیا ہے
-  آخر اس درد کی دوا کیا ہے
-
-  ہم ہیں مشتاق اور وہ بیزار
-  یا الٰہی یہ ماجرا کیا ھے؟
-
-  """
-
-const chiragh = """
-  phir chiragh-e-lala se raushan hue koh o daman
-  mujh ko phir naghmon pe uksane laga murgh-e-chaman
-
-  phul hain sahra mein ya pariyan qatar andar qatar
-  ude ude nile nile pile pile pairahan
-
-  """
-
-const umeed = """
-  koi umeed bar nahin aati
-  koi surat nazar nahin aati
-
-  maut ka ek din muayyan hai
-  neend kyun raat bhar nahin aati
-
-  """
 
 test "a refresh takes up a new spelling, and a second one changes nothing" with scenarios {
   total = "indexed 3 poems, 2 with a refrain\n"
@@ -994,50 +905,6 @@ test "whatever fails, a poem is refreshed or as it was" with scenarios {
   })
 }
 
-const saaf = """
-  सुबह हुई
-  मौसम साफ़ है
-  शाम ढली
-  यही तो इश्क़ है
-  रात गई
-  दिल में दाग़ है
-
-  """
-
-const saaz = """
-  ये दिल का साज़ है
-  ये मेरी आवाज़ है
-  कुछ और
-  यही तो राज़ है
-  कुछ और
-  ये मेरा इश्क़ है
-  कुछ और
-  वही अंदाज़ है
-
-  """
-
-const jagat = """
-  सुबह हुई
-  यही जगत् है
-  शाम ढली
-  वही महान् है
-  रात गई
-  बड़ा विद्युत् है
-  दिन चढ़ा
-  वही वाक् है
-
-  """
-
-const ghalat = """
-  subh hui
-  ye ghalat̤ hai
-  sham dhali
-  wo maraz̤ hai
-  raat gayi
-  ye bahs̤ hai
-
-  """
-
 test "different letters don't rhyme because they have the same mark" with scenarios {
   with_tool(() => {
     for (name, text) in [("saaf", saaf), ("saaz", saaz), ("jagat", jagat), ("ghalat", ghalat)] {
@@ -1070,22 +937,6 @@ test "a false refrain that's already stored outlasts a refresh, until --replace"
   })
 }
 
-const safar = """
-  یہ سفر کیونکَر ہو
-  وہ بات کیونکر ہو
-  رات گئی
-  اب صبح کیونکر ہو
-
-  """
-
-const hua = """
-  دل ناداں تجھے ہوا کیا ہے
-  پھر مرے ساتھ ھُوا کیا ہے
-  رات گئی
-  کون جانے کہ ہوا کیا ہے
-
-  """
-
 test "listing a word that has an optional mark in one line doesn't make a refrain" with scenarios {
   with_tool(() => {
     write_file("safar.txt", safar)
@@ -1098,18 +949,6 @@ test "listing a word that has an optional mark in one line doesn't make a refrai
       == CommandResult { stdout: "refreshed 2 poems, 0 changed\n{total}" }
   })
 }
-
-const nadan_in_devanagari = """
-  दिल-ए-नादाँ तुझे हुआ क्या है
-  आख़िर इस दर्द की दवा क्या है
-  हम हैं मुश्ताक़ और वो बे-ज़ार
-  या इलाही ये माजरा क्या है
-  हम को उन से वफ़ा की है उम्मीद
-  जो नहीं जानते वफ़ा क्या है
-  जान तुम पर निसार करता हूँ
-  मैं नहीं जानता दुआ क्या है
-
-  """
 
 test "a Devanagari vowel rhymes with its own sign" with scenarios {
   total = "indexed 1 poem, 1 with a refrain\n"
@@ -1133,22 +972,6 @@ test "a Devanagari vowel rhymes with its own sign" with scenarios {
       == "nadan: refrain in 5 lines: क्या है\nrefreshed 1 poem, 1 changed\n{total}"
   })
 }
-
-const liye = """
-  دل دکھانے کے لئے
-  چھوڑ کے جانے کے لئے
-  کچھ اور
-  منانے کیلئے
-
-  """
-
-const ranjish = """
-  رنجش ہی سہی دل ہی دکھانے کے لئے آ
-  آ پھر سے مجھے چھوڑ کے جانے کے لئے آ
-  کچھ تو مرے پندار محبت کا بھرم رکھ
-  تو بھی تو کبھی مجھ کو منانے کیلئے آ
-
-  """
 
 test "a listed phrase is found and corrected with a variant of one of its words" with scenarios {
   total = "indexed 2 poems, 2 with a refrain\n"
@@ -1178,14 +1001,6 @@ test "a listed phrase has one heading, whichever variants its words have" with s
     expect index_rows() == ["{heading},انے,x", "{heading},انے,y"]
   })
 }
-
-const hasti_in_two_spellings = """
-  hasti apni habab ki si hai
-  ye numaish sarab ki si hai
-  bar bar us ke dar pe jata hun
-  halat ab iztirab ki si hay
-
-  """
 
 test "an option that's given twice is named, and nothing is written" with scenarios {
   (arguments, option) = each(
