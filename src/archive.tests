@@ -1,6 +1,7 @@
 import file_details
 import system { FakeDisk }
 import ./stored { Span }
+import ./testing/edits { Place, Units, json_string, with_fields }
 
 with Fs, Disk, FileInfo, FileControl = FakeDisk.new()
 
@@ -71,14 +72,11 @@ test "no save changes a poem that has another name, however the two are linked" 
 }
 
 // A JSON value. A string is made of escapes, so that it may have any UTF-16 at all.
-type Value = string(List<(u8, u8)>) | number(Int) | fraction(u8) | boolean(Bool) | null | list
+type Value = string(Units) | number(Int) | fraction(u8) | boolean(Bool) | null | list
 
 fn json_of(value: Value) -> Text {
   match value {
-    :string(units) => {
-      escapes = units.map(((high, low)) => "\\u{high.hex(2)}{low.hex(2)}")
-      "\"{escapes.join("")}\""
-    }
+    :string(units) => json_string(units)
     :number(number) => "{number}"
     :fraction(whole) => "{whole}.0"
     :boolean(truth) => "{truth}"
@@ -108,17 +106,9 @@ test "an edited file is either read as the old reader has it, or refused and lef
   }
 }
 
-// Where a field can be added: just before `at`. `others` are names that only belong elsewhere.
-table Place  | at: Str            | others: Str {
-  top        | `"format"`         | "before spelling after"
-  below_list | `"lines"`          | "Lines line"
-  first_line | `"before": "hua "` | "format refrain lines"
-  last_line  | `"after": "?"`     | "full shortened"
-}
-
 test "a file with any added field is only saved over if it may be replaced" (
   place: Place,
-  name: List<(u8, u8)>,
+  name: Units,
   value: Value,
   depth: u8,
 ) {
@@ -129,8 +119,8 @@ test "a file with any added field is only saved over if it may be replaced" (
 
   // What's found now may have all of the stored refrain, or none.
   poem = if each(true, false) { Stored.decode(stored_file) } else { Stored.new([text], Map()) }
-  for key in [json_of(:string(name))] + place.others.words().map(word => "\"{word}\"") {
-    file = stored_file.replace(place.at, "{key}: {json_of(value)}, {key}: {nested}, {place.at}")
+  for key in [json_string(name)] + place.others.words().map(word => "\"{word}\"") {
+    file = with_fields(stored_file, place, "{key}: {json_of(value)}, {key}: {nested}")
     io.save("out/a.ghazal.json", file)
     expect folder.add("a", text, poem, may_replace: false) is :kept_added_fields
     expect folder.add(
@@ -212,13 +202,9 @@ test "a refresh doesn't take the refrain out of one line to lengthen it in the o
   expect io.read_text("out/a.ghazal.json") == file
 }
 
-test "a refresh leaves a file with any added field" (
-  place: Place,
-  name: List<(u8, u8)>,
-  value: Value,
-) {
-  file = OldArchive.store("{two_spellings}?", ["kya hai", "hai"])
-    .replace(place.at, "{json_of(:string(name))}: {json_of(value)}, {place.at}")
+test "a refresh leaves a file with any added field" (place: Place, name: Units, value: Value) {
+  stored_file = OldArchive.store("{two_spellings}?", ["kya hai", "hai"])
+  file = with_fields(stored_file, place, "{json_string(name)}: {json_of(value)}")
   expect refresh_file(file) is :kept_added_fields
   expect io.read_text("out/a.ghazal.json") == file
 }

@@ -1,13 +1,7 @@
-import ./stored { Span }
-
-// Stores a line with the refrain that's in brackets.
-fn from_marked(line: Str) -> Stored {
-  span = Span { start: line.find_or_end('['), end: line.find_or_end(']') - 1 }
-  Stored.new([line.replace("[", "").replace("]", "")], Map.of_pairs([(0, span)]))
-}
+import ./testing/brackets { from_brackets }
 
 fn loses(earlier: Str, later: Str) -> Bool {
-  loses_refrain_word(from_marked(earlier), from_marked(later))
+  loses_refrain_word(from_brackets(earlier), from_brackets(later))
 }
 
 test loses {
@@ -21,7 +15,7 @@ test loses {
 }
 
 fn are_same(one: Str, other: Str) -> Bool {
-  have_same_refrain(from_marked(one), from_marked(other))
+  have_same_refrain(from_brackets(one), from_brackets(other))
 }
 
 test are_same {

@@ -1,4 +1,5 @@
 import ./old_archive { OldArchive }
+import ./testing/edits { Place, Units, json_string, with_fields, with_mark }
 
 const text = "hua kya hai\nbezar\nwo nahin hai?"
 
@@ -6,8 +7,6 @@ const text = "hua kya hai\nbezar\nwo nahin hai?"
 fn by_hand(spelling: Str) -> Text {
   OldArchive.store(text, if spelling == "" { [] } else { [spelling] }) + "\n"
 }
-
-fn with_mark(file: Str) -> Text { "\{\n  \"corrected\": true,{file[1..]}" }
 
 fn corrected_to(file: Str, spelling: Str) -> Text {
   corrected_file(file, Stored.decode(by_hand(spelling)))
@@ -54,33 +53,33 @@ table Value | text: Str {
   null      | "null"
 }
 
-// Where a field can be added: just before `at`. `other` is a name that only belongs elsewhere.
-table Place  | at: Str      | margin: Str | other: Str {
-  top        | `"format"`   | "  "        | "before"
-  below_list | `"lines"`    | "  "        | "Corrected"
-  in_line    | `"before"`   | "      "    | "corrected"
-  after_cut  | `"spelling"` | "      "    | "lines"
+// A field's name is any string at all, or one of those that don't belong in its place.
+type Name = string(Units) | misplaced(u8)
+
+fn json_name(name: Name, place: Place) -> Text {
+  others = place.others.words().list()
+  match name {
+    :string(units) => json_string(units)
+    :misplaced(choice) => "\"{others[Int(choice) % others.size]}\""
+  }
 }
 
 test "added fields stay where they were, as they're written" (
-  added: List<(Place, List<(u8, u8)>?, Value, u8)>,
+  added: List<(Place, Name, Value, u8)>,
 ) {
-  var earlier = OldArchive.store(text, ["kya hai"]), expected = by_hand("hai")
-  for (place, units, value, depth) in added {
-    escapes = units.map(name => name.map(((high, low)) => "\\u{high.hex(2)}{low.hex(2)}").join(""))
-    nested = "{"[".repeat(depth)}{value.text}{"]".repeat(depth)}"
-    field = "\"{escapes else place.other}\" :{nested},\n{place.margin}"
-    earlier = insert_before(earlier, place.at, field)
-    expected = insert_before(expected, place.at, field)
+  // The last line starts in full, unless it has to hold a field.
+  var spellings: List<Text> = ["kya hai"]
+  if added.any(field => field.0 is :last_line) { spellings.push("nahin hai") }
+
+  var earlier = OldArchive.store(text, spellings), expected = by_hand("hai")
+  for (place, name, value, depth) in added {
+    field = "{json_name(name, place)} :{"[".repeat(depth)}{value.text}{"]".repeat(depth)}"
+    earlier = with_fields(earlier, place, field)
+    expected = with_fields(expected, place, field)
   }
 
   expect corrected_to(earlier, "hai") == with_mark(expected)
   expect has_added_fields(with_mark(expected)) == not added.is_empty()
-}
-
-fn insert_before(file: Str, name: Str, field: Str) -> Text {
-  at = file.find_bytes("{name}: ") else panic("the file has that name")
-  "{file[..at]}{field}{file[at..]}"
 }
 
 test "a field at the end of its object stays there" {

@@ -4,6 +4,7 @@ import server/scenarios {
   write_file,
 }
 import ./old_archive { OldArchive }
+import ./testing/edits { with_mark }
 import ./testing/poems {
   bazicha, chiragh, dil, dil_in_urdu, ghalat, ghazal, hasti, hasti_in_two_spellings, hasti_with_hay,
   hua, jagat, later_couplet, liye, lone_couplet, nadan, nadan_in_devanagari, nadan_in_urdu, plain,
@@ -570,8 +571,6 @@ test "options that don't go together write nothing" with scenarios {
     expect read_file("out/refrain-index.csv") is none and expanded("a") is none
   })
 }
-
-fn with_mark(file: Str) -> Text { "\{\"corrected\": true,{file[1..]}" }
 
 test "a corrected poem that's supplied again is left as it is, even with --replace" with scenarios {
   spellings = each("", "hai", "ki si hai").split(',').filter(typed => typed != "")

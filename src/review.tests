@@ -1,22 +1,7 @@
-import ./stored { Span }
-
-// Stores a poem with the refrains that are in brackets. " / " is a line break, and "\n" is one
-// inside a stored line.
-fn from_marked(poem: Str) -> Stored {
-  var lines = List<Text>(), spans = Map<Int, Span>()
-  for line in poem.split_text(" / ") {
-    if line.find('[') is some(start) {
-      spans[lines.size] = Span { start, end: line.find_or_end(']') - 1 }
-    }
-
-    lines.push(line.replace("[", "").replace("]", ""))
-  }
-
-  Stored.new(lines.map(line => line[..]), spans)
-}
+import ./testing/brackets { from_brackets }
 
 fn messages(poem: Str, list: Str = "") -> List<Text> {
-  doubts(from_marked(poem), Variants.parse(list)).map(doubt => doubt.message())
+  doubts(from_brackets(poem), Variants.parse(list)).map(doubt => doubt.message())
 }
 
 test "a poem with no refrain is doubted if many of the lines that have a word end alike" {

@@ -1,20 +1,19 @@
 import unicode
 import ./old_archive { OldArchive }
+import ./testing/brackets { with_brackets, without_brackets }
 
-// Shows how a poem is stored, with brackets around what's taken as its refrain.
-fn marked(poem: Stored) -> Text {
-  poem.lines
-    .map(line => match line {
-      :full(text) => text
-      :shortened(short) => "{short.before}[{poem.refrain[short.spelling]}]{short.after}"
-    })
-    .join("\n")
-}
-
-// Takes the brackets out of a poem, and expects the writer to put them back. " / " is a line break.
-fn check(poem: Str, list: Str = "") {
+// Takes the brackets out of a poem, and expects the writer to put them back. It finds the refrain
+// itself, unless one is `typed`, as in a correction.
+fn check(poem: Str, list: Str = "", typed: Str? = none) {
   expected = poem.replace(" / ", "\n")
-  expect marked(store(expected.replace("[", "").replace("]", ""), Variants.parse(list))) == expected
+  (text, listed) = (without_brackets(expected), Variants.parse(list))
+  file = if typed is some(chosen) {
+    store_with(text, words.keys(chosen), listed)
+  } else {
+    store(text, listed)
+  }
+
+  expect with_brackets(file) == expected
 }
 
 test "a refrain closes each couplet, and both lines of the opening one" {
@@ -362,47 +361,37 @@ test "any text expands exactly, and is only cut between words" (lines: List<(Tex
   }
 }
 
-// Like `check`, for a refrain that's typed.
-fn check_typed(typed: Str, poem: Str, list: Str = "") {
-  expected = poem.replace(" / ", "\n")
-  text = expected.replace("[", "").replace("]", "")
-  expect marked(store_with(text, words.keys(typed), Variants.parse(list))) == expected
-}
-
 test "a typed refrain needs no rhyme or other sign, and may overrule the opening couplet" {
-  check_typed("hai", "hua [hai] / bezar")
-  check_typed("hai", "a / subah [hai] / b / shaam [hai] / c / raat [hai]")
-  check_typed("dil", "ye manzil / wo mehfil / a / mera [dil] / b / tera [dil]")
+  check("hua [hai] / bezar", typed: "hai")
+  check("a / subah [hai] / b / shaam [hai] / c / raat [hai]", typed: "hai")
+  check("ye manzil / wo mehfil / a / mera [dil] / b / tera [dil]", typed: "dil")
 }
 
 test "a typed refrain is cut from a title, and from lines that were paired wrongly" {
-  check_typed("kya hai", "Ghazal / hua [kya hai] / dawa [kya hai] / bezar / majra [kya hai]")
-  check_typed("hai", "kya [hai] /  / hua [hai] / dawa [hai] / bezar / majra [hai] / dua [hai]")
+  check("Ghazal / hua [kya hai] / dawa [kya hai] / bezar / majra [kya hai]", typed: "kya hai")
+  check("kya [hai] /  / hua [hai] / dawa [hai] / bezar / majra [hai] / dua [hai]", typed: "hai")
 }
 
 test "a typed refrain matches despite spacing, punctuation and listed variants" {
-  check_typed(
-    each("kya hai", " “kia,  hai”؟"),
-    "hua [kya  hai]?\r / dawa [kiahai](1) / ada “[kya-hai]”",
-    "kya = kia",
-  )
-  check_typed("kya hai", "hua [kya hai] / dawa kia hai")
+  typed = each("kya hai", " “kia,  hai”؟")
+  check("hua [kya  hai]?\r / dawa [kiahai](1) / ada “[kya-hai]”", "kya = kia", typed)
+  check("hua [kya hai] / dawa kia hai", typed: "kya hai")
 }
 
 test "a typed refrain is whole words, with a word before them" {
-  check_typed("kya hai", "kya hai / 1. kya hai / majrakya hai / hua kya hai ab / hua kya haiz")
+  check("kya hai / 1. kya hai / majrakya hai / hua kya hai ab / hua kya haiz", typed: "kya hai")
 }
 
 test "a couplet that departs from a typed refrain stays in full if most couplets have it" {
-  check_typed("hai", "a / hua [hai] / b / dawa [hai] / ada hai / kuch aur")
-  check_typed("hai", "a / hua [hai] / b / dawa [hai] / ada [hai] / kuch aur / c / d")
-  check_typed("hai", "a / hua [hai] / ada [hai] / kuch aur")
+  check("a / hua [hai] / b / dawa [hai] / ada hai / kuch aur", typed: "hai")
+  check("a / hua [hai] / b / dawa [hai] / ada [hai] / kuch aur / c / d", typed: "hai")
+  check("a / hua [hai] / ada [hai] / kuch aur", typed: "hai")
 }
 
 test "with no refrain chosen, every line goes in full" {
   text = "hua hai\ndawa hai\nbezar\nmajra hai\n"
   poem = store_with(text, none, Variants.empty())
-  expect marked(poem) == text and poem.refrain.is_empty()
+  expect with_brackets(poem) == text and poem.refrain.is_empty()
 }
 
 // A line, and how it's cut if it's shortened for "kya hai".
@@ -430,5 +419,5 @@ test "a typed refrain is cut as a plain reading says" (pairs: List<(Typed, Typed
     )
   }
 
-  check_typed("kya hai", stanzas.join("\n\n"), "kya = kia")
+  check(stanzas.join("\n\n"), "kya = kia", typed: "kya hai")
 }
