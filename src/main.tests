@@ -4,6 +4,7 @@ import server/scenarios {
   write_file,
 }
 import ./old_archive { OldArchive }
+import ./testing/drawn { Endings, drawn_poem, refrain_places }
 import ./testing/edits { with_mark }
 import ./testing/poems {
   bazicha, chiragh, dil, dil_in_urdu, ghalat, ghazal, hasti, hasti_in_two_spellings, hasti_with_hay,
@@ -217,50 +218,20 @@ test "a rhyme that's already stored as a refrain stays until --replace" with sce
   })
 }
 
-// What follows the first letters of a line's rhyme word.
-table Ending | text: Str {
-  usual      | "a kya hai"
-  spaced     | "a  kya hai?\r"
-  variant    | "a kia hai"
-  no_rhyme   | "il kya hai"
-  last_word  | "ar hai"
-  other      | "ar"
-}
-
 table Run   | flags: Str {
   plain     | ""
   listing   | "--variants list"
   replacing | "--replace"
 }
 
-type Endings = List<Ending> where it.size <= 6
-
 type Runs = List<Run> where 1 <= it.size <= 4
-
-// Each word that a file has as refrain, by its line and its place in that line.
-fn refrain_places(file: Str) -> Set<(Int, Int)> {
-  poem = Stored.decode(file)
-  var places = Set<(Int, Int)>()
-  for at, line in poem.lines {
-    :shortened(short) = line else continue
-    for word in 0..poem.refrain[short.spelling].words().count() {
-      places.add((at, short.before.words().count() + word))
-    }
-  }
-
-  places
-}
 
 test "a poem is stored again unless a word would leave its refrain" (endings: Endings, runs: Runs)
     with scenarios {
   set_time_limit(120s)
-  lines = endings + [:usual, :usual, :usual]
-  text = List.filled_by(lines.size, at => "wo {"b".repeat(at + 1)}{lines[at].text}").join("\n")
-  entered = each("", "hai", "kya hai", "kya hai,kia hai", " kya hai,kya hai")
-  spellings = entered.split(',').filter(typed => typed != "" and text.contains(" {typed}"))
-
+  (text, spellings) = drawn_poem(endings)
   with_tool(() => {
-    var expected = store_by_hand("one", text, spellings.map(typed => copy typed))
+    var expected = store_by_hand("one", text, spellings)
     for run in runs {
       // A second archive shows what's found now, whatever was stored.
       fresh = run_command("fresh one.txt --replace {if run is :listing { run.flags } else { "" }}")
@@ -855,13 +826,9 @@ test "a refresh stores a poem just if its refrain gains words and loses none" (
   is_listed_first: Bool,
 ) with scenarios {
   set_time_limit(120s)
-  lines = endings + [:usual, :usual, :usual]
-  text = List.filled_by(lines.size, at => "wo {"b".repeat(at + 1)}{lines[at].text}").join("\n")
-  entered = each("", "hai", "kya hai", "kya hai,kia hai", " kya hai,kya hai")
-  spellings = entered.split(',').filter(typed => typed != "" and text.contains(" {typed}"))
-
+  (text, spellings) = drawn_poem(endings)
   with_tool(() => {
-    var expected = store_by_hand("one", text, spellings.map(typed => copy typed))
+    var expected = store_by_hand("one", text, spellings)
     for is_listed in [is_listed_first, not is_listed_first] {
       flags = if is_listed { "--variants list" } else { "" }
 
