@@ -200,3 +200,40 @@ pub const hua = """
   کون جانے کہ ہوا کیا ہے
 
   """
+
+// --- Ghazals whose refrain is mistaken
+
+// Its rhyme word is taken for a refrain.
+pub const repeated_rhyme = """
+  sab se juda hai mera dil
+  kis ne chhua hai tera dil
+
+  raat dhali aur tum na aaye
+  jaag raha hai kis ka dil
+
+  """
+
+// Its title puts the couplets out of step.
+pub const titled_nadan = """
+  Ghazal
+  dil-e-nadan tujhe hua kya hai
+  aakhir is dard ki dawa kya hai
+  ham hain mushtaq aur wo bezar
+  ya ilahi ye majra kya  hai?
+  jaan tum par nisar karta hun
+  main nahin jaanta dua kya hai
+
+  """
+
+// Half of its rhyme words are typed onto the refrain.
+pub const joined_umeed = """
+  کوئی امید برنہیں آتی
+  کوئی صورت نظر نہیں آتی
+
+  موت کا ایک دن معین ہے
+  نیند کیوں رات بھرنہیں آتی
+
+  آگے آتی تھی حال دل پہ ہنسی
+  اب کسی بات پر نہیں آتی
+
+  """
