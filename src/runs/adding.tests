@@ -7,7 +7,9 @@ import ../main { expanded, index_rows, store_by_hand, with_tool }
 import ../old_archive { OldArchive }
 import ../testing/drawn { Endings, drawn_poem, refrain_places }
 import ../testing/edits { with_mark }
-import ../testing/poems { bazicha, dil, ghazal, hasti, later_couplet, lone_couplet, nadan, plain }
+import ../testing/poems {
+  bazicha, dil, ghazal, hasti, later_couplet, lone_couplet, nadan, plain, umeed, untidy_umeed,
+}
 
 // --- New poems
 
@@ -37,6 +39,25 @@ test "a poem that's refused doesn't stop the others" with scenarios {
     expect run_command("out a.txt").exit_code == 0
     expect run_command("out new/a.txt b.txt").exit_code == 1
     expect expanded("a") == ghazal and expanded("b") == plain
+  })
+}
+
+test "an untidy poem is stored exactly, and another text doesn't take its name" with scenarios {
+  with_tool(() => {
+    write_file("umeed.txt", untidy_umeed)
+    expect run_command("out umeed.txt") == CommandResult {
+      stdout: "umeed: refrain in 4 lines: نہیں آتی\nindexed 1 poem, 1 with a refrain\n",
+    }
+
+    write_file("new/umeed.txt", umeed)
+    write_file("hasti.txt", hasti)
+    run = run_command("out new/umeed.txt missing.txt hasti.txt")
+    expect run.exit_code == 1 and run.stderr.contains("--replace")
+    expect run.stdout == "hasti: refrain in 3 lines: ki si hai\nindexed 2 poems, 2 with a refrain\n"
+
+    expect run_command("out umeed.txt new/umeed.txt --replace")
+      == CommandResult { exit_code: 2, stderr: "ghazal: two poems are both named umeed\n" }
+    expect expanded("umeed") == untidy_umeed
   })
 }
 

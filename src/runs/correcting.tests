@@ -119,6 +119,16 @@ test "a refused correction says why, leaves the file and rebuilds the index" wit
   })
 }
 
+test "a poem whose correction is refused is indexed with the refrain that it had" with scenarios {
+  file = OldArchive.store(hasti, ["ki si hai"]).replace(`gulab ",`, `gulab ", "note": "Mir",`)
+  with_tool(() => {
+    write_file("out/hasti.ghazal.json", file)
+    run = run_command("out --correct hasti --no-refrain")
+    expect run.exit_code == 1 and run.stderr.contains("note")
+    expect run.stdout == "indexed 1 poem, 1 with a refrain\n"
+  })
+}
+
 test "a correction and another run at once act as if one ran after the other" with scenarios {
   set_time_limit(120s)
   other = each("out nadan.txt --replace", "out --correct nadan --no-refrain", "out --review")

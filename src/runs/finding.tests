@@ -3,7 +3,8 @@ import server/scenarios { CommandResult, run_command, write_file }
 import ../main { expanded, index_rows, with_tool }
 import ../stored { Stored }
 import ../testing/poems {
-  dil, dil_in_urdu, ghalat, hua, jagat, liye, nadan_in_devanagari, ranjish, saaf, saaz, safar,
+  dil, dil_in_urdu, ghalat, hua, jagat, kaiso, liye, nadan_in_devanagari, ranjish, saaf, saaz,
+  safar,
 }
 
 test "a word that the opening couplet rhymes with isn't a refrain" with scenarios {
@@ -91,5 +92,21 @@ test "a listed phrase is found and corrected with a variant of one of its words"
     expect run_command("out --correct ranjish --refrain 'کے لئے آ' --variants list")
       == CommandResult { stdout: "ranjish: corrected, refrain in 3 lines: کے لئے آ\n{total}" }
     expect expanded("liye") == liye and expanded("ranjish") == ranjish
+  })
+}
+
+test "a spelling that's two steps of variants away departs" with scenarios {
+  with_tool(() => {
+    write_file("step.txt", kaiso)
+    write_file("list", "kyun kar = kaise\nkyun = kyon\nkaise ho = kaiso\n")
+    expect run_command("out step.txt --variants list") == CommandResult {
+      stdout: "step: refrain in 3 lines: kaiso\nindexed 1 poem, 1 with a refrain\n",
+    }
+
+    write_file("out/broken.ghazal.json", "\{")
+    run = run_command("out --review --review --variants list")
+    expect run.exit_code == 1 and run.stderr.contains("broken")
+    expect run.stdout
+      == "step: line 8 departs: haya hai aur yahi justaju kyon kar ho\nreviewed 1 poem, 1 in doubt\n"
   })
 }

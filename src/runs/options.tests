@@ -7,9 +7,11 @@ test "a mistake in the command stores nothing" with scenarios {
   (arguments, message) = each(
     ("new/a.txt --replace", "two poems are both named a"),
     ("--variants b.txt", "variants: line 1 should have spellings with = between them"),
+    ("--variants commas", "variants: line 3 should have spellings with = between them"),
     ("--variants x", "variants: \"x\": no such file or folder"),
   )
   with_tool(() => {
+    write_file("commas", "# ours\nhai = hay\nkya, kia\n")
     expect run_command("out a.txt {arguments}")
       == CommandResult { exit_code: 2, stderr: "ghazal: {message}\n" }
     expect expanded("a") is none

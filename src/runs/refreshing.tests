@@ -91,6 +91,24 @@ test "a refresh counts the poems that it has to keep, and says why on the side" 
   })
 }
 
+test "the poems that a refresh keeps don't hold up one that changes" with scenarios {
+  short = OldArchive.store(umeed, ["aati"])
+  with_tool(() => {
+    write_file("out/corrected.ghazal.json", with_mark(short))
+    write_file("out/poet.ghazal.json", short.replace("\n}", `, "poet": "Ghalib"}`))
+    write_file("out/sher.ghazal.json", OldArchive.store(lone_couplet, ["ki si hai"]))
+    write_file("out/umeed.ghazal.json", short)
+    run = run_command("out --refresh")
+    expect run.exit_code == 0 and run.stderr.contains("sher")
+    expect run.stdout == """
+      umeed: refrain in 3 lines: nahin aati
+      refreshed 4 poems, 1 changed
+      indexed 4 poems, 4 with a refrain
+
+      """
+  })
+}
+
 test "a false refrain that's already stored outlasts a refresh, until --replace" with scenarios {
   with_tool(() => {
     file = store_by_hand("saaf", saaf, ["है"])

@@ -60,6 +60,17 @@ pub const umeed = """
 
   """
 
+// Double-spaced under a title, with verse numbers and a zero-width character.
+pub const untidy_umeed = [
+  "\u{feff}غزل",
+  "کوئی امید بر نہیں آتی",
+  "کوئی صورت نظر نہیں آتی(۱)",
+  "موت کا ایک دن معین ہے",
+  "نیند کیوں رات بھر نہیں آتی؟ (۲)",
+  "آگے آتی تھی حال دل پہ ہنسی",
+  "اب کسی بات پر نہیں\u{200c}آتی۔\r\n",
+].join("\r\n\r\n")
+
 // The opening couplet rhymes only for the ear.
 pub const bazicha = """
   بازیچۂ اطفال ہے دنیا مرے آگے
@@ -100,6 +111,19 @@ pub const ranjish = """
   آ پھر سے مجھے چھوڑ کے جانے کے لئے آ
   کچھ تو مرے پندار محبت کا بھرم رکھ
   تو بھی تو کبھی مجھ کو منانے کیلئے آ
+
+  """
+
+// Its last line is two steps of variants away from the others.
+pub const kaiso = """
+  gai wo baat ki ho guftagu kaiso
+  kahe se kuch na hua phir tu kaiso
+
+  hamare zehn mein is fikr ka hai naam
+  na ho wisal to ye aarzu kaiso
+
+  adab hai aur yahi kashmakash
+  haya hai aur yahi justaju kyon kar ho
 
   """
 
