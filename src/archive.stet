@@ -1,11 +1,11 @@
 // The folder of stored poems. Every poem goes in through `Archive.add`, and is only changed by
 // that, `Archive.correct` or `Archive.refresh`.
-import glue
 import io
 import json
 import ./comparison
 import ./fields
 import ./old_archive { OldArchive }
+import ./readers { Damage }
 import ./stored { Stored }
 import ./variants { Variants }
 import ./writer
@@ -15,17 +15,19 @@ const extension = ".ghazal.json"
 // Other runs wait for as long as this is open.
 pub type Archive { folder: Path, lock: io.Lock }
 
-pub table Refusal | message: LogLine {
-  misread         | "the old reader doesn't give this text back, so it wasn't stored"
-  name_taken      | "the archive has another text by this name. Rename this one, or use --replace"
-  absent          | "the archive has no poem by this name"
-  no_such_ending  | "no line ends in those words, as whole words with a word before them"
-}
+// Why a poem wasn't saved.
+pub type Refusal = misread | name_taken | absent | damaged(Damage) | no_such_ending
 
-pub data Unexpandable {}
-
-pub Unexpandable is Shown {
-  fn text(self) -> LogLine { "the old reader can't expand it" }
+pub Refusal is Shown {
+  fn text(self) -> LogLine {
+    match self {
+      :misread => "the old reader doesn't give this text back, so it wasn't stored"
+      :name_taken => "the archive has another text by this name. Rename this one, or use --replace"
+      :absent => "the archive has no poem by this name"
+      :damaged(damage) => "its file is damaged: {damage}"
+      :no_such_ending => "no line ends in those words, as whole words with a word before them"
+    }
+  }
 }
 
 // `kept` has the poem that was there already, whose refrain would have been lost.
@@ -90,13 +92,16 @@ pub fn Archive.add(self, name: Str, text: Str, poem: Stored, may_replace: Bool) 
   }
 
   encoded = poem.encode()
-  if not reads_as(encoded, text) { fail Refusal.misread }
+  if not readers.old_reader_gives(encoded, text) { fail Refusal.misread }
   if @read_earlier(name, may_replace) is some(file) {
     if is_correction_of(file, text) { return :kept_correction }
     if not may_replace {
-      (earlier, has_added_fields) = decode_same_text(file, text)
+      // A damaged file counts as another text, since someone may be able to repair it.
+      earlier = readers.read(file) catch Damage(_) { fail Refusal.name_taken }
+      if earlier.text != text { fail Refusal.name_taken }
+      has_added_fields = fields.has_added_fields(file) catch _ { fail Refusal.name_taken }
       if has_added_fields { return :kept_added_fields }
-      if comparison.loses_refrain_word(earlier, poem) { return :kept(earlier) }
+      if comparison.loses_refrain_word(earlier.poem, poem) { return :kept(earlier.poem) }
     }
   }
 
@@ -129,21 +134,7 @@ fn Archive.read_earlier(self, name: Str, may_replace: Bool) -> Text? {
 
 // Either reader will do, so that a slip in a hand edit doesn't cost the user a correction.
 fn is_correction_of(file: Str, text: Str) -> Bool {
-  fields.is_corrected(file)
-    and (((Stored.decode(file).text() == text) catch json.Error(_) { false })
-      or reads_as(file, text))
-}
-
-// Returns the stored poem and whether its file has added fields. It fails for another text. A
-// damaged file counts as one, since someone may be able to repair it.
-fn decode_same_text(file: Str, text: Str) -> (Stored, Bool) {
-  if not reads_as(file, text) { fail Refusal.name_taken }
-  (Stored.decode(file), fields.has_added_fields(file)) catch _ { fail Refusal.name_taken }
-}
-
-fn reads_as(file: Str, text: Str) -> Bool {
-  expanded = OldArchive.expand(file) catch glue.LibraryError(_) { return false }
-  expanded == text
+  fields.is_corrected(file) and readers.either_gives(file, text)
 }
 
 // Sets a stored poem's refrain to `phrase`, or to none, and returns the poem as it's now stored.
@@ -174,13 +165,14 @@ pub fn Archive.correct(self, name: Str, phrase: List<Text>?, listed: Variants) -
     fail Refusal.absent
   }
 
-  text = OldArchive.expand(file) catch glue.LibraryError(_) { fail Unexpandable {} }
-  _ = Stored.decode(file)  // A file that only the old reader accepts is damaged too.
-
+  text = readers.read(file).text catch Damage(damage) { fail Refusal.damaged(damage) }
   poem = writer.store_with(text, phrase, listed)
   if phrase is not none and poem.shortened_count() == 0 { fail Refusal.no_such_ending }
-  corrected = fields.corrected_file(file, poem)
-  if not reads_as(corrected, text) { fail Refusal.misread }
+  corrected = fields.corrected_file(file, poem) catch json.Error(error) {
+    fail Refusal.damaged(:own_reader(error))
+  }
+
+  if not readers.old_reader_gives(corrected, text) { fail Refusal.misread }
   io.save(@path_of(name), corrected)
   poem
 }
@@ -241,7 +233,7 @@ pub fn Archive.refresh(self, name: Str, listed: Variants) -> Refreshed {
   }
 
   file = io.read_text(@path_of(name))
-  earlier = decode_for_both(file)
+  earlier = readers.read_quickly(file)
   if fields.is_corrected(file) { return :unchanged }
 
   text = earlier.text()
@@ -251,7 +243,10 @@ pub fn Archive.refresh(self, name: Str, listed: Variants) -> Refreshed {
   if comparison.loses_refrain_word(earlier, poem) { return :kept_refrain }
 
   encoded = poem.encode()
-  if not reads_as(file, text) or not reads_as(encoded, text) { fail Refusal.misread }
+  if not readers.old_reader_gives(file, text) or not readers.old_reader_gives(encoded, text) {
+    fail Refusal.misread
+  }
+
   io.save(@path_of(name), encoded)
   :changed(poem)
 }
@@ -288,26 +283,15 @@ fn poem_names(files: [Text]) -> List<Text> {
   names
 }
 
-pub fn Archive.load(self, name: Str) -> Stored { decode_for_both(io.read_text(@path_of(name))) }
+pub fn Archive.load(self, name: Str) -> Stored {
+  readers.read_quickly(io.read_text(@path_of(name)))
+}
 
 // Returns none for a poem that has been corrected. It still fails if that one is damaged.
 pub fn Archive.load_uncorrected(self, name: Str) -> Stored? {
   file = io.read_text(@path_of(name))
-  poem = decode_for_both(file)
+  poem = readers.read_quickly(file)
   if fields.is_corrected(file) { none } else { poem }
-}
-
-// Fails unless both this program and the old reader can read the file.
-fn decode_for_both(file: Str) -> Stored {
-  poem = Stored.decode(file)
-
-  // `decode` accepts a few things that the old reader doesn't, such as a byte-order mark. Asking
-  // Python is slow, so that's skipped for a file that's just as the writers make it.
-  if file.trim_suffix("\n") != poem.encode().trim_suffix("\n") {
-    _ = OldArchive.expand(file) catch glue.LibraryError(_) { fail Unexpandable {} }
-  }
-
-  poem
 }
 
 pub fn Archive.save_index(self, contents: Str) {

@@ -35,7 +35,7 @@ test "a refrain is compared by its place in the text, however the file splits th
 test "a refrain isn't lost from a damaged file that the old reader still expands" {
   folder = Archive.open("out")
   file = OldArchive.store("hua hai", ["hai"]).replace(`"format": 1`, `"format": true`)
-  expect reads_as(file, "hua hai")
+  expect readers.old_reader_gives(file, "hua hai")
   io.save("out/a.ghazal.json", file)
 
   poem = Stored.new(["hua hai"], Map())
@@ -49,7 +49,7 @@ test "the index isn't written over a poem that its name is linked to" {
   file_details.make_symlink("a.ghazal.json", "out/refrain-index.csv")
 
   expect folder.save_index("rows") fails io.Error { reason: :denied, .. }
-  expect reads_as(io.read_text("out/a.ghazal.json"), "hua hai")
+  expect readers.old_reader_gives(io.read_text("out/a.ghazal.json"), "hua hai")
 }
 
 // The claims compare paths as they're spelled, so they say nothing of links.

@@ -4,7 +4,6 @@
 // ghazal [--variants FILE] ARCHIVE --refresh
 import cli
 import io
-import json
 import printf
 import ./archive { Archive }
 import ./index
@@ -145,7 +144,7 @@ fn add_poems(folder: Archive, options: Options, listed: Variants) -> Bool {
     add_poem(folder, file, listed, options.may_replace) catch e {
       is_complete = false
       match e {
-        archive.Refusal(refusal) => Log.line("ghazal: {file}: {refusal.message}")
+        archive.Refusal(refusal) => Log.line("ghazal: {file}: {refusal}")
         io.Error(error) => Log.line("ghazal: {error}")
       }
     }
@@ -157,13 +156,7 @@ fn add_poems(folder: Archive, options: Options, listed: Variants) -> Bool {
 // Returns whether the poem was corrected.
 fn correct_poem(folder: Archive, name: Str, phrase: List<Text>?, listed: Variants) -> Bool {
   poem = folder.correct(name, phrase, listed) catch e {
-    reason: LogLine = match e {
-      archive.Refusal(refusal) => refusal.message
-      archive.Unexpandable(_) | json.Error(_) => "its file is damaged: {e}"
-      else => "{e}"
-    }
-
-    Log.line("ghazal: {name} wasn't corrected: {reason}")
+    Log.line("ghazal: {name} wasn't corrected: {e}")
     return false
   }
 
@@ -177,8 +170,7 @@ fn refresh_poems(folder: Archive, listed: Variants) -> Bool {
   var refreshed = 0, changed = 0
   for name in names {
     outcome = folder.refresh(name, listed) catch e {
-      reason: LogLine = if e is archive.Refusal(refusal) { refusal.message } else { "{e}" }
-      Log.line("ghazal: the stored poem {name} wasn't refreshed: {reason}")
+      Log.line("ghazal: the stored poem {name} wasn't refreshed: {e}")
       continue
     }
 
