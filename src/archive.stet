@@ -30,8 +30,11 @@ pub Refusal is Shown {
   }
 }
 
-// `kept` has the poem that was there already, whose refrain would have been lost.
-pub type Outcome = saved | kept(Stored) | kept_added_fields | kept_correction
+// What a stored file would lose if a poem were saved over it. `refrain` has the stored poem.
+pub type Loss = added_fields | refrain(Stored)
+
+// What `Archive.add` did. `kept` says why it left the stored file.
+pub type Added = saved | kept(Loss) | kept_correction
 
 pub fn Archive.open(take folder: Path) -> Archive {
   io.make_folders(folder)
@@ -43,7 +46,7 @@ pub fn Archive.open_existing(take folder: Path) -> Archive {
 }
 
 // Saves `poem`, which is the stored form of `text`, unless the stored file has more to keep.
-pub fn Archive.add(self, name: Str, text: Str, poem: Stored, may_replace: Bool) -> Outcome {
+pub fn Archive.add(self, name: Str, text: Str, poem: Stored, may_replace: Bool) -> Added {
   // The very bytes that are saved have been through the old reader.
   claim before io.save(_, saved, _) {
     any OldArchive.expand(file) returned expanded { file.bytes == saved and expanded == text }
@@ -79,13 +82,13 @@ pub fn Archive.add(self, name: Str, text: Str, poem: Stored, may_replace: Bool) 
 
   // The outcome is true, and a poem is only kept if some of its refrain or a field would go.
   claim if succeeds { (result is :saved) == (io.save returned _) }
-  claim if succeeds and result is :kept(earlier) {
+  claim if succeeds and result is :kept(:refrain(earlier)) {
     not may_replace and any offset: Int {
       comparison.is_refrain_at(earlier, offset) and not comparison.is_refrain_at(poem, offset)
     }
   }
 
-  claim if succeeds and result is :kept_added_fields {
+  claim if succeeds and result is :kept(:added_fields) {
     not may_replace and any fields.has_added_fields(file) returned true {
       was_read_as(@path_of(name), file, text)
     }
@@ -99,14 +102,19 @@ pub fn Archive.add(self, name: Str, text: Str, poem: Stored, may_replace: Bool) 
       // A damaged file counts as another text, since someone may be able to repair it.
       earlier = readers.read(file) catch Damage(_) { fail Refusal.name_taken }
       if earlier.text != text { fail Refusal.name_taken }
-      has_added_fields = fields.has_added_fields(file) catch _ { fail Refusal.name_taken }
-      if has_added_fields { return :kept_added_fields }
-      if comparison.loses_refrain_word(earlier.poem, poem) { return :kept(earlier.poem) }
+      found = loss_to(file, earlier.poem, poem) catch json.Error(_) { fail Refusal.name_taken }
+      if found is some(loss) { return :kept(loss) }
     }
   }
 
   io.save(@path_of(name), encoded)
   :saved
+}
+
+// What saving `poem` would take from `file`, which holds `earlier`.
+fn loss_to(file: Str, take earlier: Stored, poem: Stored) -> Loss? {
+  if fields.has_added_fields(file) { return :added_fields }
+  if comparison.loses_refrain_word(earlier, poem) { :refrain(earlier) } else { none }
 }
 
 spec fn was_missing(path: Path) -> Bool {
@@ -177,8 +185,8 @@ pub fn Archive.correct(self, name: Str, phrase: List<Text>?, listed: Variants) -
   poem
 }
 
-// A poem that's kept would otherwise have changed.
-pub type Refreshed = changed(Stored) | unchanged | kept_refrain | kept_added_fields
+// What `Archive.refresh` did. `kept` says why it left a file that would otherwise have changed.
+pub type Refreshed = changed(Stored) | unchanged | kept(Loss)
 
 // Finds an uncorrected poem's refrain afresh, and saves it unless the stored file has more to keep.
 pub fn Archive.refresh(self, name: Str, listed: Variants) -> Refreshed {
@@ -239,8 +247,7 @@ pub fn Archive.refresh(self, name: Str, listed: Variants) -> Refreshed {
   text = earlier.text()
   poem = writer.store(text, listed)
   if comparison.have_same_refrain(earlier, poem) { return :unchanged }
-  if fields.has_added_fields(file) { return :kept_added_fields }
-  if comparison.loses_refrain_word(earlier, poem) { return :kept_refrain }
+  if loss_to(file, earlier, poem) is some(loss) { return :kept(loss) }
 
   encoded = poem.encode()
   if not readers.old_reader_gives(file, text) or not readers.old_reader_gives(encoded, text) {

@@ -97,7 +97,7 @@ test "an edited file is either read as the old reader has it, or refused and lef
 
     poem = Stored.new(["bezar", "hua hai?"], Map())
     if expanded == text {
-      expect folder.add("a", text, poem, may_replace: false) is :kept(_)
+      expect folder.add("a", text, poem, may_replace: false) is :kept(:refrain(_))
     } else {
       expect folder.add("a", text, poem, may_replace: false) fails Refusal.name_taken
     }
@@ -122,7 +122,7 @@ test "a file with any added field is only saved over if it may be replaced" (
   for key in [json_string(name)] + place.others.words().map(word => "\"{word}\"") {
     file = with_fields(stored_file, place, "{key}: {json_of(value)}, {key}: {nested}")
     io.save("out/a.ghazal.json", file)
-    expect folder.add("a", text, poem, may_replace: false) is :kept_added_fields
+    expect folder.add("a", text, poem, may_replace: false) is :kept(:added_fields)
     expect folder.add(
       "a",
       "bezar",
@@ -198,14 +198,14 @@ test "a refresh leaves a file that shortens the same words, however it's written
 
 test "a refresh doesn't take the refrain out of one line to lengthen it in the others" {
   file = OldArchive.store("{two_spellings}\nzaban\nwo nahin hai", ["hai"])
-  expect refresh_file(file) is :kept_refrain
+  expect refresh_file(file) is :kept(:refrain(_))
   expect io.read_text("out/a.ghazal.json") == file
 }
 
 test "a refresh leaves a file with any added field" (place: Place, name: Units, value: Value) {
   stored_file = OldArchive.store("{two_spellings}?", ["kya hai", "hai"])
   file = with_fields(stored_file, place, "{json_string(name)}: {json_of(value)}")
-  expect refresh_file(file) is :kept_added_fields
+  expect refresh_file(file) is :kept(:added_fields)
   expect io.read_text("out/a.ghazal.json") == file
 }
 

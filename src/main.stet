@@ -129,8 +129,8 @@ fn add_poem(folder: Archive, file: cli.File, listed: Variants, may_replace: Bool
   name = name_of(file)
   report = match folder.add(name, text, poem, may_replace) {
     :saved => summary(poem)
-    :kept(earlier) => "kept the stored {summary(earlier)}"
-    :kept_added_fields => "kept the stored file, which has added fields"
+    :kept(:refrain(earlier)) => "kept the stored {summary(earlier)}"
+    :kept(:added_fields) => "kept the stored file, which has added fields"
     :kept_correction => "kept the correction"
   }
 
@@ -181,8 +181,10 @@ fn refresh_poems(folder: Archive, listed: Variants) -> Bool {
         print_about(name, summary(poem))
       }
       :unchanged => {}
-      :kept_refrain => Log.line("ghazal: {name}: kept the stored refrain, which would lose a word")
-      :kept_added_fields => Log.line("ghazal: {name}: kept the stored file, which has added fields")
+      :kept(:refrain(_)) =>
+        Log.line("ghazal: {name}: kept the stored refrain, which would lose a word")
+      :kept(:added_fields) =>
+        Log.line("ghazal: {name}: kept the stored file, which has added fields")
     }
   }
 
