@@ -50,6 +50,14 @@ claim before Archive.refresh(_, _, listed) {
   }
 }
 
+// The four kinds of run, as in the lines at the top of this file. `phrase` has the keys of the
+// words to set, or is none for no refrain.
+type Run =
+  | add(poems: List<cli.File>, may_replace: Bool)
+  | review
+  | correct(name: Text, phrase: List<Text>?)
+  | refresh
+
 // Stores each POEM in the folder ARCHIVE, with its refrain written once, and indexes the whole
 // folder.
 data Options {
@@ -84,15 +92,24 @@ Options is cli.Cli {
 
 type Words = Text where not words.split(it).is_empty(), "has to have a word"
 
+// The conditions on Options refuse a command line that mixes two kinds of run.
+fn Options.run(self) -> Run {
+  if @review { return :review }
+  if @refresh { return :refresh }
+  if @correct is some(name) { :correct(name, @phrase()) } else { :add(@poems, @may_replace) }
+}
+
 fn Options.phrase(self) -> List<Text>? { @refrain.map(typed => words.keys(typed)) }
 
 fn read_variants(file: cli.File?) -> Variants {
   if file is some(list) { Variants.parse(io.read_text(list.path())) } else { Variants.empty() }
 }
 
-fn open_archive(options: Options) -> Archive {
-  path = options.archive.path()
-  if options.refresh { Archive.open_existing(path) } else { Archive.open(path) }
+fn open_archive(take path: Path, run: Run) -> Archive {
+  match run {
+    :add(_, _) | :correct(_, _) => Archive.open(path)
+    :review | :refresh => Archive.open_existing(path)
+  }
 }
 
 fn name_of(file: cli.File) -> Text {
@@ -138,19 +155,39 @@ fn add_poem(folder: Archive, file: cli.File, listed: Variants, may_replace: Bool
 }
 
 // Returns whether every poem was stored. One that isn't doesn't hold up the others.
-fn add_poems(folder: Archive, options: Options, listed: Variants) -> Bool {
+fn add_poems(folder: Archive, poems: [cli.File], listed: Variants, may_replace: Bool) -> Bool {
   var is_complete = true
-  for file in options.poems {
-    add_poem(folder, file, listed, options.may_replace) catch e {
+  for file in poems {
+    add_poem(folder, file, listed, may_replace) catch e {
       is_complete = false
-      match e {
-        archive.Refusal(refusal) => Log.line("ghazal: {file}: {refusal}")
-        io.Error(error) => Log.line("ghazal: {error}")
-      }
+
+      // An error from the disk names its own file.
+      if e is io.Error(_) { Log.line("ghazal: {e}") } else { Log.line("ghazal: {file}: {e}") }
     }
   }
 
   is_complete
+}
+
+// Returns whether every stored poem was reviewed.
+fn review_poems(folder: Archive, listed: Variants) -> Bool {
+  names = folder.names()
+  var reviewed = 0, in_doubt = 0
+  for name in names {
+    uncorrected = folder.load_uncorrected(name) catch e {
+      Log.line("ghazal: the stored poem {name} is left out of the review: {e}")
+      continue
+    }
+
+    reviewed += 1
+    poem = uncorrected else continue
+    doubts = review.doubts(poem, listed)
+    if not doubts.is_empty() { in_doubt += 1 }
+    for doubt in doubts { print_about(name, doubt.message()) }
+  }
+
+  Console.print("reviewed {reviewed.with_noun("poem", "poems")}, {in_doubt} in doubt")
+  reviewed == names.size
 }
 
 // Returns whether the poem was corrected.
@@ -190,6 +227,16 @@ fn refresh_poems(folder: Archive, listed: Variants) -> Bool {
 
   Console.print("refreshed {refreshed.with_noun("poem", "poems")}, {changed} changed")
   refreshed == names.size
+}
+
+// Returns whether the run dealt with every poem that it should have.
+fn carry_out(run: Run, folder: Archive, listed: Variants) -> Bool {
+  match run {
+    :add(poems, may_replace) => add_poems(folder, poems, listed, may_replace)
+    :review => review_poems(folder, listed)
+    :correct(name, phrase) => correct_poem(folder, name, phrase, listed)
+    :refresh => refresh_poems(folder, listed)
+  }
 }
 
 spec fn failed_to_load(name: Text) -> Bool {
@@ -246,27 +293,6 @@ fn rebuild_index(folder: Archive, listed: Variants) -> Bool {
   entries.size == names.size
 }
 
-// Returns whether every stored poem was reviewed.
-fn review_poems(folder: Archive, listed: Variants) -> Bool {
-  names = folder.names()
-  var reviewed = 0, in_doubt = 0
-  for name in names {
-    uncorrected = folder.load_uncorrected(name) catch e {
-      Log.line("ghazal: the stored poem {name} is left out of the review: {e}")
-      continue
-    }
-
-    reviewed += 1
-    poem = uncorrected else continue
-    doubts = review.doubts(poem, listed)
-    if not doubts.is_empty() { in_doubt += 1 }
-    for doubt in doubts { print_about(name, doubt.message()) }
-  }
-
-  Console.print("reviewed {reviewed.with_noun("poem", "poems")}, {in_doubt} in doubt")
-  reviewed == names.size
-}
-
 fn main() -> u8 {
   // A review writes nothing.
   claim every cli.read<Options>(_, _, _, _, _) returned options {
@@ -286,27 +312,18 @@ fn main() -> u8 {
   }
 
   listed = read_variants(options.variants) catch e { return io.report(2, "ghazal: variants: {e}") }
-  if options.review {
-    are_all_reviewed = review_poems(Archive.open_existing(options.archive.path()), listed) catch e {
-      return io.report(2, "ghazal: {e}")
+  run = options.run()
+  folder = open_archive(options.archive.path(), run) catch e { return io.report(2, "ghazal: {e}") }
+  var is_complete = carry_out(run, folder, listed) catch e { return io.report(2, "ghazal: {e}") }
+
+  // A review writes nothing, not even the index.
+  if run is not :review {
+    is_indexed = rebuild_index(folder, listed) catch e {
+      return io.report(1, "ghazal: the index wasn't updated: {e}")
     }
 
-    return if are_all_reviewed { 0 } else { 1 }
+    is_complete = is_complete and is_indexed
   }
 
-  folder = open_archive(options) catch e { return io.report(2, "ghazal: {e}") }
-
-  are_all_stored = if options.refresh {
-    refresh_poems(folder, listed) catch e { return io.report(2, "ghazal: {e}") }
-  } else if options.correct is some(name) {
-    correct_poem(folder, name, options.phrase(), listed)
-  } else {
-    add_poems(folder, options, listed)
-  }
-
-  are_all_indexed = rebuild_index(folder, listed) catch e {
-    return io.report(1, "ghazal: the index wasn't updated: {e}")
-  }
-
-  if are_all_stored and are_all_indexed { 0 } else { 1 }
+  if is_complete { 0 } else { 1 }
 }
