@@ -32,7 +32,7 @@ fn rhyme_words(poem: Stored) -> List<Text> {
   closing = pairs.filter_map(couplet => word_before_refrain(poem.lines[couplet.second.position]))
 
   // A hand-entered refrain needn't follow the couplets as they're paired here.
-  if not rhyme.is_pattern(closing.size, pairs.size) {
+  if not rhyme.is_majority(closing.size, pairs.size) {
     return poem.lines.filter_map(word_before_refrain)
   }
 

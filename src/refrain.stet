@@ -2,7 +2,7 @@
 // should have it is tried against the whole poem, and the one with the best evidence wins.
 import ./couplets { Couplet, Verse }
 import ./rhyme { Letter }
-import ./variants { Pattern, Variants }
+import ./variants { Matcher, Variants }
 
 // The position of the refrain's first word in a verse. The rhyme word comes just before it.
 pub type Start = Size where it >= 1
@@ -23,8 +23,8 @@ data Evidence {
 
 Evidence is Ordered
 
-// A poem's pattern. `phrase` has the keys of one spelling, and `rhyme` is the last letter of the
-// words before it, if the poem has a written rhyme.
+// `phrase` has the keys of one spelling, and `rhyme` is the last letter of the words before it, if
+// the poem has a written rhyme. A line that has both is said to follow the pattern.
 pub data Refrain { phrase: List<Text>, rhyme: Letter?, occurrences: List<Occurrence> }
 
 data Candidate { evidence: Evidence, refrain: Refrain }
@@ -149,7 +149,7 @@ pub fn find(poem: [Couplet], listed: Variants) -> Refrain? {
   }
 
   candidates(poem, listed)
-    .filter(candidate => rhyme.is_pattern(candidate.refrain.occurrences.size, poem.size))
+    .filter(candidate => rhyme.is_majority(candidate.refrain.occurrences.size, poem.size))
     .filter(candidate => not is_only_rhyme(candidate.refrain, poem, listed))
     .max_by(candidate => candidate.evidence)?.refrain
 }
@@ -178,7 +178,7 @@ fn is_only_rhyme(refrain: Refrain, poem: [Couplet], listed: Variants) -> Bool {
 fn has_ending(verse: Verse, phrase: [Text], listed: Variants) -> Bool {
   claim result == ends_in(verse, phrase, listed)
 
-  not listed.pattern(phrase).starts_in(verse.letters).is_empty()
+  not listed.matcher(phrase).starts_in(verse.letters).is_empty()
 }
 
 fn opens_in_two_words(poem: [Couplet], listed: Variants) -> Bool {
@@ -208,9 +208,9 @@ fn candidates(poem: [Couplet], listed: Variants) -> List<Candidate> {
       phrase = keys[start..]
       name = phrase.join(" ")
       if not sharing.has(name) {
-        pattern = listed.pattern(phrase)
-        sharing[name] = poem.count(other => not pattern.starts_in(other.second.letters).is_empty())
-        if rhyme.is_pattern(sharing[name], poem.size)
+        matcher = listed.matcher(phrase)
+        sharing[name] = poem.count(other => not matcher.starts_in(other.second.letters).is_empty())
+        if rhyme.is_majority(sharing[name], poem.size)
             and weigh(poem, phrase, listed) is some(candidate) {
           found.push(candidate)
         }
@@ -221,7 +221,7 @@ fn candidates(poem: [Couplet], listed: Variants) -> List<Candidate> {
       bytes += keys[start].size
       in_reach.push(Ending { bytes, others: sharing[name] - closed_here })
       in_reach.retain(ending => bytes - ending.bytes <= listed.longest_spelling())
-      if not rhyme.is_pattern(1 + in_reach.sum(ending => ending.others), poem.size) { break }
+      if not rhyme.is_majority(1 + in_reach.sum(ending => ending.others), poem.size) { break }
     }
   }
 
@@ -266,10 +266,10 @@ fn weigh(poem: [Couplet], phrase: [Text], listed: Variants) -> Candidate? {
 // Counts the different rhyme words that the poem has if `phrase` is just a rhyme that's used again.
 // "mera dil" and "tera dil" look like a refrain, but not beside "manzil" and "mehfil".
 fn count_end_rhymes(poem: [Couplet], phrase: [Text], listed: Variants) -> Size {
-  pattern = listed.pattern(phrase)
+  matcher = listed.matcher(phrase)
   own = phrase[phrase.size - 1]
   others = rhyme_lines(poem)
-    .filter(verse => pattern.starts_in(verse.letters).is_empty())
+    .filter(verse => matcher.starts_in(verse.letters).is_empty())
     .map(verse => verse.last_word().key)
     .filter(word => rhyme.last_letter(word) == rhyme.last_letter(own))
   Set.of(others + [own]).size
@@ -289,26 +289,26 @@ fn occurrences_of(phrase: [Text], poem: [Couplet], listed: Variants) -> List<Occ
 
   claim result.count(each => each.couplet == 0) <= 1
 
-  pattern = listed.pattern(phrase)
+  matcher = listed.matcher(phrase)
   var found = List<Occurrence>()
   for at, couplet in poem {
     // The claims already hold for the couplets so far.
     invariant are_occurrences(found, poem[..at], phrase, none, listed)
 
-    second = start_of(pattern, couplet.second) else continue
-    found.push(Occurrence { couplet: at, first: start_of(pattern, couplet.first), second })
+    second = start_of(matcher, couplet.second) else continue
+    found.push(Occurrence { couplet: at, first: start_of(matcher, couplet.first), second })
   }
 
   found
 }
 
 // Spaces inside the phrase don't count, but it has to begin where a word does.
-pub fn start_of(pattern: Pattern, verse: Verse) -> Start? {
-  spec phrase = pattern.phrase
-  spec listed = pattern.listed
+pub fn start_of(matcher: Matcher, verse: Verse) -> Start? {
+  spec phrase = matcher.phrase
+  spec listed = matcher.listed
   claim result == phrase_start(verse, phrase, listed)
 
-  first = pattern.starts_in(verse.letters)
+  first = matcher.starts_in(verse.letters)
     .filter_map(offset => Start.of(try verse.word_starting_at(offset)))
     .min()
   prove if first is some(start) { is_closed_by(verse, start, phrase, listed) }

@@ -55,8 +55,8 @@ pub fn last_letter(word: Str) -> Letter? {
   chars[start..].map(char => as_sign(char))
 }
 
-// Whether something that's seen `count` times in `total` is a poem's pattern, and not chance.
-pub fn is_pattern(count: Size, total: Size) -> Bool { count >= 2 and count > total / 2 }
+// Whether `count` is more than half of `total`. Once is never enough, since that could be chance.
+pub fn is_majority(count: Size, total: Size) -> Bool { count >= 2 and count > total / 2 }
 
 pub spec fn is_most(count: Int, total: Int) -> Bool { count >= 2 and 2 * count > total }
 
@@ -81,7 +81,7 @@ pub fn shared_letter(rhyme_words: [Text], total: Size) -> Letter? {
   }
 
   for letter, count in counts {
-    if is_pattern(count, total) { return letter }
+    if is_majority(count, total) { return letter }
   }
 
   none

@@ -1,6 +1,6 @@
 // The user's list of spellings that count as the same. A spelling may be several words, as in
 // "کیوں کر = کیونکر". A phrase here is a list of words' keys.
-part pattern
+part matcher
 
 import ./lexicon { Ending, Lexicon, Phrase }
 import ./rhyme
@@ -82,7 +82,7 @@ pub fn Variants.standard(self, given: [Text]) -> Text {
   parts.reversed().join(" ")
 }
 
-// Whether `letters` write a run of words in one piece: a word as it is, or a spelling that's listed
+// Whether `letters` write a run of words as a whole: a word as it is, or a spelling that's listed
 // with the run, whatever its spacing.
 spec fn Variants.is_way_to_write(self, run: [Text], letters: [u8]) -> Bool {
   (run.size == 1 and run[0].bytes == letters)

@@ -3,7 +3,7 @@ import random
 fn standard_of(list: Str, phrase: Str) -> Text { Variants.parse(list).standard(words.keys(phrase)) }
 
 fn starts(list: Str, phrase: Str, letters: Str) -> List<Size> {
-  Variants.parse(list).pattern(words.keys(phrase)).starts_in(letters).sorted()
+  Variants.parse(list).matcher(words.keys(phrase)).starts_in(letters).sorted()
 }
 
 test "the first spelling on a line is the standard one" {
@@ -88,7 +88,7 @@ test "spellings match just if a chain of lines links them" (lines: List<(Spellin
     standard = lines.map(line => line.0).first_where(left => linked.has(left)) else spelling
     expect listed.standard([spelling.name]) == standard.name
     for other in Spelling.all {
-      expect listed.pattern([spelling.name]).starts_in(other.name).has(0) == linked.has(other)
+      expect listed.matcher([spelling.name]).starts_in(other.name).has(0) == linked.has(other)
     }
   }
 }
@@ -144,13 +144,13 @@ test "a list works as if its phrases had every mix of their words' variants list
   all_spellings = phrases.map(phrase => mixes(phrase, groups))
   all_lists = all_spellings.map(spellings => spellings.keys())
   for place, phrase in phrases {
-    pattern = listed.pattern(phrase)
+    matcher = listed.matcher(phrase)
     spellings = all_spellings[place]
     for others in all_lists {
       // A phrase can have thousands of spellings, so a few are drawn.
       for _ in 0..5 {
         letters = others[rng.below(others.size)]
-        expect pattern.starts_in(letters).sorted()
+        expect matcher.starts_in(letters).sorted()
           == List.filled_by(letters.size, at => at).filter(at => spellings.has(letters[at..]))
         expect (listed.plain_form(letters) == listed.plain_form(phrase.join("")))
           == (letters == phrase.join("")

@@ -28,10 +28,10 @@ spec fn is_cut_from(file: Stored, verse: Verse, start: Int?) -> Bool {
 }
 
 // Whether just the lines that follow the pattern are cut, each where the refrain starts.
-spec fn is_cut_by(file: Stored, poem: [Couplet], pattern: Refrain, listed: Variants) -> Bool {
+spec fn is_cut_by(file: Stored, poem: [Couplet], found: Refrain, listed: Variants) -> Bool {
   (every couplet in poem {
-    opening = refrain.start_in(couplet.first, pattern.phrase, pattern.rhyme, listed)
-    closing = refrain.start_in(couplet.second, pattern.phrase, pattern.rhyme, listed)
+    opening = refrain.start_in(couplet.first, found.phrase, found.rhyme, listed)
+    closing = refrain.start_in(couplet.second, found.phrase, found.rhyme, listed)
     is_cut_from(file, couplet.second, closing)
       and is_cut_from(file, couplet.first, if closing is none { none } else { opening })
   })
@@ -57,9 +57,9 @@ pub fn store(text: Str, listed: Variants) -> Stored {
 
   // Every cut is a spelling of the one refrain that was found, and all else is kept in full.
   claim if couplets.find(text.split('\n').list()) returns poem {
-    if refrain.find(poem, listed) returns found {
-      if found is some(pattern) {
-        is_cut_by(result, poem, pattern, listed)
+    if refrain.find(poem, listed) returns answer {
+      if answer is some(found) {
+        is_cut_by(result, poem, found, listed)
       } else {
         result.refrain.is_empty()
       }
@@ -186,7 +186,7 @@ fn without_departures(spans: Map<Int, Span>, poem: [Couplet]) -> Map<Int, Span> 
 
   var kept = copy spans
   closed = poem.count(couplet => spans.has(couplet.second.position))
-  if not rhyme.is_pattern(closed, poem.size) { return kept }
+  if not rhyme.is_majority(closed, poem.size) { return kept }
   for at, couplet in poem {
     invariant every position: Int {
       kept.get(position)
@@ -221,7 +221,7 @@ fn spans_of_phrase(lines: [Str], phrase: [Text], listed: Variants) -> Map<Int, S
     }
   }
 
-  pattern = listed.pattern(phrase)
+  matcher = listed.matcher(phrase)
   var spans = Map<Int, Span>()
   for position, line in lines {
     invariant every done, span in spans {
@@ -239,7 +239,7 @@ fn spans_of_phrase(lines: [Str], phrase: [Text], listed: Variants) -> Map<Int, S
     }
 
     verse = Verse.of_line(position, line) else continue
-    start = refrain.start_of(pattern, verse) else continue
+    start = refrain.start_of(matcher, verse) else continue
     proof cuts_are_whole(lines, verse)
     spans[position] = span_from(start, verse)
   }

@@ -30,11 +30,11 @@ spec fn has_span_from(spans: Map<Int, Span>, verse: Verse, start: Int?) -> Bool 
 spec fn are_spans_of(
   couplet: Couplet,
   spans: Map<Int, Span>,
-  pattern: Refrain,
+  found: Refrain,
   listed: Variants,
 ) -> Bool {
-  opening = refrain.start_in(couplet.first, pattern.phrase, pattern.rhyme, listed)
-  closing = refrain.start_in(couplet.second, pattern.phrase, pattern.rhyme, listed)
+  opening = refrain.start_in(couplet.first, found.phrase, found.rhyme, listed)
+  closing = refrain.start_in(couplet.second, found.phrase, found.rhyme, listed)
   has_span_from(spans, couplet.second, closing)
     and has_span_from(spans, couplet.first, if closing is none { none } else { opening })
 }
@@ -44,11 +44,11 @@ proof fn spans_follow_pattern(
   poem: [Couplet],
   at: Int,
   spans: Map<Int, Span>,
-  pattern: Refrain,
+  found: Refrain,
   listed: Variants,
 ) {
   require 0 <= at < poem.size and couplets.are_in_order(poem)
-  require refrain.are_occurrences(pattern.occurrences, poem, pattern.phrase, pattern.rhyme, listed)
-  require are_spans_for(spans, poem, pattern.occurrences)
-  claim are_spans_of(poem[at], spans, pattern, listed)
+  require refrain.are_occurrences(found.occurrences, poem, found.phrase, found.rhyme, listed)
+  require are_spans_for(spans, poem, found.occurrences)
+  claim are_spans_of(poem[at], spans, found, listed)
 }

@@ -3,7 +3,7 @@ part of variants
 
 // `runs[i]` has the listed runs of the phrase's words that end with word i. Their spellings are
 // combined while matching, since a list of the combinations would grow exponentially.
-pub type Pattern {
+pub type Matcher {
   pub readonly phrase: [Text],
   pub readonly listed: read Variants,
   runs: List<List<Ending>>,
@@ -12,15 +12,15 @@ pub type Pattern {
     @listed.spellings.are_word_endings(endings, @phrase[..last + 1])
   }
 
-pub fn Variants.pattern(self, phrase: [Text]) -> Pattern {
+pub fn Variants.matcher(self, phrase: [Text]) -> Matcher {
   claim result.phrase == phrase and identical(result.listed, self)
 
   runs = List.filled_by(phrase.size, last => @spellings.word_endings(phrase[..last + 1]))
-  Pattern { phrase, listed: self, runs }
+  Matcher { phrase, listed: self, runs }
 }
 
 // Whether `letters` from `offset` on are a spelling of the phrase from `word` on.
-pub spec fn Pattern.matches(self, letters: [u8], offset: Int, word: Int) -> Bool {
+pub spec fn Matcher.matches(self, letters: [u8], offset: Int, word: Int) -> Bool {
   @listed.spells(@phrase, letters, offset, word)
 }
 
@@ -32,7 +32,7 @@ spec fn has_place(places: [Place], word: Int, offset: Int) -> Bool {
 }
 
 // Returns each offset from which the rest of `letters`, a line with no spaces, spells the phrase.
-pub fn Pattern.starts_in(self, letters: [u8]) -> List<Size> {
+pub fn Matcher.starts_in(self, letters: [u8]) -> List<Size> {
   claim every offset in result { offset <= letters.size and @matches(letters, offset, 0) }
   claim every offset in 0..=letters.size {
     if @matches(letters, offset, 0) { result.has(offset) }
@@ -47,7 +47,7 @@ pub fn Pattern.starts_in(self, letters: [u8]) -> List<Size> {
       every last in at..@phrase.size {
         every offset in 0..=letters.size {
           every end in offset..=letters.size {
-            if @is_piece(word, last, letters, offset, end) and @matches(letters, end, last + 1) {
+            if @writes_run(word, last, letters, offset, end) and @matches(letters, end, last + 1) {
               has_place(places, word, offset)
             }
           }
@@ -64,7 +64,7 @@ pub fn Pattern.starts_in(self, letters: [u8]) -> List<Size> {
       invariant places.size >= before.size and places[..before.size] == before
       invariant @all_match(places, letters) and every place in places { place.word <= at + 1 }
       invariant every place in before[..done] {
-        if place.word == at + 1 { @has_pieces(places, at, letters, place.offset) }
+        if place.word == at + 1 { @has_run_starts(places, at, letters, place.offset) }
       }
 
       Place { word, offset } = places[done]
@@ -77,34 +77,41 @@ pub fn Pattern.starts_in(self, letters: [u8]) -> List<Size> {
   places.map(place => place.offset)
 }
 
-spec fn Pattern.all_match(self, places: [Place], letters: [u8]) -> Bool {
+spec fn Matcher.all_match(self, places: [Place], letters: [u8]) -> Bool {
   every place in places {
     place.offset <= letters.size and @matches(letters, place.offset, place.word)
   }
 }
 
-// Whether `letters[offset..end]` are a way to write the words from `word` to `last` in one piece.
-spec fn Pattern.is_piece(self, word: Int, last: Int, letters: [u8], offset: Int, end: Int) -> Bool {
+// Whether `letters[offset..end]` are a way to write the run of words from `word` to `last`.
+spec fn Matcher.writes_run(
+  self,
+  word: Int,
+  last: Int,
+  letters: [u8],
+  offset: Int,
+  end: Int,
+) -> Bool {
   0 <= word <= last < @phrase.size
     and 0 <= offset <= end <= letters.size
     and @listed.is_way_to_write(@phrase[word..last + 1], letters[offset..end])
 }
 
-spec fn Pattern.has_pieces(self, places: [Place], last: Int, letters: [u8], end: Int) -> Bool {
+spec fn Matcher.has_run_starts(self, places: [Place], last: Int, letters: [u8], end: Int) -> Bool {
   every word in 0..=last {
     every offset in 0..=end {
-      if @is_piece(word, last, letters, offset, end) { has_place(places, word, offset) }
+      if @writes_run(word, last, letters, offset, end) { has_place(places, word, offset) }
     }
   }
 }
 
-// Adds the start of each piece that ends with the word at `last`, and is written just before `end`.
-fn Pattern.add_starts(self, edit places: List<Place>, last: Size, letters: [u8], end: Size) {
+// Adds the start of each run that ends with the word at `last`, and is written just before `end`.
+fn Matcher.add_starts(self, edit places: List<Place>, last: Size, letters: [u8], end: Size) {
   proved require last < @phrase.size and end <= letters.size
-  claim @has_pieces(places, last, letters, end)
+  claim @has_run_starts(places, last, letters, end)
   claim places.size >= old places.size and places[..old places.size] == old places
   claim every place in places {
-    (old places).has(place) or @is_piece(place.word, last, letters, place.offset, end)
+    (old places).has(place) or @writes_run(place.word, last, letters, place.offset, end)
   }
 
   if letters[..end].ends_with(@phrase[last]) {
