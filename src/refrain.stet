@@ -1,11 +1,9 @@
 // Finds a poem's refrain (radif), which follows its rhyme (qafiya). Each ending of a line that
 // should have it is tried against the whole poem, and the one with the best evidence wins.
 import ./couplets { Couplet, Verse }
+import ./locate { Start }
 import ./rhyme { Letter }
-import ./variants { Matcher, Variants }
-
-// The position of the refrain's first word in a verse. The rhyme word comes just before it.
-pub type Start = Size where it >= 1
+import ./variants { Variants }
 
 // A couplet that follows the pattern. Its first line may too, as in the opening couplet (matla).
 pub data Occurrence { couplet: Size, first: Start?, second: Start }
@@ -29,34 +27,13 @@ pub data Refrain { phrase: List<Text>, rhyme: Letter?, occurrences: List<Occurre
 
 data Candidate { evidence: Evidence, refrain: Refrain }
 
-// Whether the verse spells `phrase` from this word to its end, and has some letters before that.
-spec fn is_closed_by(verse: Verse, word: Int, phrase: [Text], listed: Variants) -> Bool {
-  1 <= word < verse.words.size
-    and verse.offset_of(word) > 0
-    and listed.spells(phrase, verse.letters, verse.offset_of(word), 0)
-}
-
-// The first word from which the verse spells `phrase`.
-pub spec fn phrase_start(verse: Verse, phrase: [Text], listed: Variants) -> Int? {
-  claim if result is some(start) { is_closed_by(verse, start, phrase, listed) }
-  claim every word in 1..verse.words.size {
-    if is_closed_by(verse, word, phrase, listed) { result is some(start) and start <= word }
-  }
-
-  for word in 1..verse.words.size {
-    if is_closed_by(verse, word, phrase, listed) { return word }
-  }
-
-  none
-}
-
 spec fn rhymes_before(verse: Verse, start: Int, letter: Letter) -> Bool {
   1 <= start <= verse.words.size and rhyme.final_letter(verse.words[start - 1].key) == letter
 }
 
 // The word at which the refrain starts, if the verse follows the pattern.
 pub spec fn start_in(verse: Verse, phrase: [Text], letter: Letter?, listed: Variants) -> Int? {
-  start = try phrase_start(verse, phrase, listed)
+  start = try locate.phrase_start(verse, phrase, listed)
   if letter is some(shared) and not rhymes_before(verse, start, shared) { none } else { start }
 }
 
@@ -108,11 +85,6 @@ spec fn Refrain.fits(self, poem: [Couplet], listed: Variants) -> Bool {
     and is_more_than_chance(poem, @phrase, @rhyme, listed)
 }
 
-// Whether the verse ends in some spelling of `phrase`, even one that's typed onto another word.
-spec fn ends_in(verse: Verse, phrase: [Text], listed: Variants) -> Bool {
-  any offset in 0..=verse.letters.size { listed.spells(phrase, verse.letters, offset, 0) }
-}
-
 spec fn end_alike(one: Verse, other: Verse) -> Bool {
   rhyme.final_letter(one.last_word().key) == rhyme.final_letter(other.last_word().key)
 }
@@ -120,8 +92,8 @@ spec fn end_alike(one: Verse, other: Verse) -> Bool {
 // Whether the opening couplet lacks the refrain, and yet rhymes with some line that has it.
 spec fn Refrain.rhymes_with_opening(self, poem: [Couplet], listed: Variants) -> Bool {
   poem.size > 0
-    and not ends_in(poem[0].first, @phrase, listed)
-    and not ends_in(poem[0].second, @phrase, listed)
+    and not locate.ends_in(poem[0].first, @phrase, listed)
+    and not locate.ends_in(poem[0].second, @phrase, listed)
     and end_alike(poem[0].first, poem[0].second)
     and any found in @occurrences {
       found.couplet < poem.size
@@ -169,16 +141,12 @@ fn is_only_rhyme(refrain: Refrain, poem: [Couplet], listed: Variants) -> Bool {
       or (found.first is not none and end_letter(couplet.first) == letter)
   })
 
-  is_rhymed
-    and not has_ending(first, refrain.phrase, listed)
-    and not has_ending(second, refrain.phrase, listed)
+  if not is_rhymed { return false }
+
+  matcher = listed.matcher(refrain.phrase)
+  not locate.is_at_end(matcher, first)
+    and not locate.is_at_end(matcher, second)
     and opens_in_two_words(poem, listed)
-}
-
-fn has_ending(verse: Verse, phrase: [Text], listed: Variants) -> Bool {
-  claim result == ends_in(verse, phrase, listed)
-
-  not listed.matcher(phrase).starts_in(verse.letters).is_empty()
 }
 
 fn opens_in_two_words(poem: [Couplet], listed: Variants) -> Bool {
@@ -209,7 +177,7 @@ fn candidates(poem: [Couplet], listed: Variants) -> List<Candidate> {
       name = phrase.join(" ")
       if not sharing.has(name) {
         matcher = listed.matcher(phrase)
-        sharing[name] = poem.count(other => not matcher.starts_in(other.second.letters).is_empty())
+        sharing[name] = poem.count(other => locate.is_at_end(matcher, other.second))
         if rhyme.is_majority(sharing[name], poem.size)
             and weigh(poem, phrase, listed) is some(candidate) {
           found.push(candidate)
@@ -269,7 +237,7 @@ fn count_end_rhymes(poem: [Couplet], phrase: [Text], listed: Variants) -> Size {
   matcher = listed.matcher(phrase)
   own = phrase[phrase.size - 1]
   others = rhyme_lines(poem)
-    .filter(verse => matcher.starts_in(verse.letters).is_empty())
+    .filter(verse => not locate.is_at_end(matcher, verse))
     .map(verse => verse.last_word().key)
     .filter(word => rhyme.last_letter(word) == rhyme.last_letter(own))
   Set.of(others + [own]).size
@@ -295,28 +263,11 @@ fn occurrences_of(phrase: [Text], poem: [Couplet], listed: Variants) -> List<Occ
     // The claims already hold for the couplets so far.
     invariant are_occurrences(found, poem[..at], phrase, none, listed)
 
-    second = start_of(matcher, couplet.second) else continue
-    found.push(Occurrence { couplet: at, first: start_of(matcher, couplet.first), second })
+    second = locate.start_of(matcher, couplet.second) else continue
+    found.push(Occurrence { couplet: at, first: locate.start_of(matcher, couplet.first), second })
   }
 
   found
-}
-
-// Spaces inside the phrase don't count, but it has to begin where a word does.
-pub fn start_of(matcher: Matcher, verse: Verse) -> Start? {
-  spec phrase = matcher.phrase
-  spec listed = matcher.listed
-  claim result == phrase_start(verse, phrase, listed)
-
-  first = matcher.starts_in(verse.letters)
-    .filter_map(offset => Start.of(try verse.word_starting_at(offset)))
-    .min()
-  prove if first is some(start) { is_closed_by(verse, start, phrase, listed) }
-  prove every word in 1..verse.words.size {
-    if is_closed_by(verse, word, phrase, listed) { first is some(start) and start <= word }
-  }
-
-  first
 }
 
 fn rhyme_word(verse: Verse, start: Start) -> Text { verse.words[start - 1].key }

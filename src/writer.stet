@@ -2,7 +2,8 @@
 part proofs/writer
 
 import ./couplets { Couplet, Verse }
-import ./refrain { Occurrence, Refrain, Start }
+import ./locate { Start }
+import ./refrain { Occurrence, Refrain }
 import ./rhyme
 import ./stored { Span, Stored }
 import ./variants { Variants }
@@ -135,7 +136,7 @@ pub fn store_with(text: Str, phrase: List<Text>?, listed: Variants) -> Stored {
               if opens_departure(i, result, poem) {
                 none
               } else {
-                refrain.phrase_start(verse, chosen, listed)
+                locate.phrase_start(verse, chosen, listed)
               },
             )
           } else {
@@ -214,7 +215,7 @@ fn spans_of_phrase(lines: [Str], phrase: [Text], listed: Variants) -> Map<Int, S
   claim every position, line in lines {
     if Verse.of_line(position, line) returns found {
       if found is some(verse) {
-        has_span_from(result, verse, refrain.phrase_start(verse, phrase, listed))
+        has_span_from(result, verse, locate.phrase_start(verse, phrase, listed))
       } else {
         not result.has(position)
       }
@@ -231,7 +232,7 @@ fn spans_of_phrase(lines: [Str], phrase: [Text], listed: Variants) -> Map<Int, S
     invariant every done in 0..position {
       if Verse.of_line(done, lines[done]) returns found {
         if found is some(verse) {
-          has_span_from(spans, verse, refrain.phrase_start(verse, phrase, listed))
+          has_span_from(spans, verse, locate.phrase_start(verse, phrase, listed))
         } else {
           not spans.has(done)
         }
@@ -239,7 +240,7 @@ fn spans_of_phrase(lines: [Str], phrase: [Text], listed: Variants) -> Map<Int, S
     }
 
     verse = Verse.of_line(position, line) else continue
-    start = refrain.start_of(matcher, verse) else continue
+    start = locate.start_of(matcher, verse) else continue
     proof cuts_are_whole(lines, verse)
     spans[position] = span_from(start, verse)
   }
