@@ -107,6 +107,11 @@ pub fn find(lines: [Str]) -> List<Couplet> {
   couplets
 }
 
+// The lines that should rhyme: each couplet's second line, and then the opening line.
+pub fn rhyme_lines(poem: [Couplet]) -> List<Verse> {
+  poem.map(couplet => couplet.second) + poem.first_items(1).map(couplet => couplet.first)
+}
+
 spec fn go_down(found: [List<Verse>]) -> Bool {
   every i, stanza in found {
     every at, verse in stanza {

@@ -1,8 +1,9 @@
-// Finds a poem's refrain (radif), which follows its rhyme (qafiya). Each ending of a line that
-// should have it is tried against the whole poem, and the one with the best evidence wins.
+// Finds a poem's refrain (radif), which follows its rhyme (qafiya). Each phrase that most couplets
+// end in is weighed against the whole poem, and the one with the best evidence wins.
 import ./couplets { Couplet, Verse }
 import ./locate { Start }
 import ./rhyme { Letter }
+import ./tails
 import ./variants { Variants }
 
 // A couplet that follows the pattern. Its first line may too, as in the opening couplet (matla).
@@ -156,44 +157,10 @@ fn opens_in_two_words(poem: [Couplet], listed: Variants) -> Bool {
 
 fn end_letter(verse: Verse) -> Letter? { rhyme.last_letter(verse.last_word().key) }
 
-// The lines that should rhyme: each couplet's second line, and then the opening line.
-fn rhyme_lines(poem: [Couplet]) -> List<Verse> {
-  poem.map(couplet => couplet.second) + poem.first_items(1).map(couplet => couplet.first)
-}
-
-// Some last words of a line, and the number of other couplets that end in them.
-data Ending { bytes: Size, others: Size }
-
 fn candidates(poem: [Couplet], listed: Variants) -> List<Candidate> {
   claim every candidate in result { candidate.refrain.fits(poem, listed) }
 
-  var found = List<Candidate>(), sharing = Map<Text, Size>()
-  for at, verse in rhyme_lines(poem) {
-    keys = verse.words.map(word => word.key)
-    closed_here = if at < poem.size { 1 } else { 0 }  // The opening line closes no couplet.
-    var bytes = 0, in_reach: List<Ending> = [Ending { bytes: 0, others: poem.size - 1 }]
-    for start in reverse 1..keys.size {
-      phrase = keys[start..]
-      name = phrase.join(" ")
-      if not sharing.has(name) {
-        matcher = listed.matcher(phrase)
-        sharing[name] = poem.count(other => locate.is_at_end(matcher, other.second))
-        if rhyme.is_majority(sharing[name], poem.size)
-            and weigh(poem, phrase, listed) is some(candidate) {
-          found.push(candidate)
-        }
-      }
-
-      // Another couplet can only have a longer ending if it has this one, or a shorter one that's
-      // within reach of a listed spelling. That may be a different one in each couplet.
-      bytes += keys[start].size
-      in_reach.push(Ending { bytes, others: sharing[name] - closed_here })
-      in_reach.retain(ending => bytes - ending.bytes <= listed.longest_spelling())
-      if not rhyme.is_majority(1 + in_reach.sum(ending => ending.others), poem.size) { break }
-    }
-  }
-
-  found
+  tails.common(poem, listed).filter_map(phrase => weigh(poem, phrase, listed))
 }
 
 // Many Urdu lines end in "hai" by chance. So a phrase is only a refrain if a written rhyme comes
@@ -236,7 +203,7 @@ fn weigh(poem: [Couplet], phrase: [Text], listed: Variants) -> Candidate? {
 fn count_end_rhymes(poem: [Couplet], phrase: [Text], listed: Variants) -> Size {
   matcher = listed.matcher(phrase)
   own = phrase[phrase.size - 1]
-  others = rhyme_lines(poem)
+  others = couplets.rhyme_lines(poem)
     .filter(verse => not locate.is_at_end(matcher, verse))
     .map(verse => verse.last_word().key)
     .filter(word => rhyme.last_letter(word) == rhyme.last_letter(own))
