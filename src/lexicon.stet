@@ -5,32 +5,33 @@
 // those mixes would grow exponentially, so the spellings are kept as a finite automaton. It reads
 // bytes from last to first, since it's the ends of lines that are compared.
 import graph { UnionFind }
+import ./joints { Joint, Layout, Phrase, Written }
 
-// The keys of some words.
-pub type Phrase = List<Text>
-
-// `group` is that of the spelling that has just been read, if one has.
-type State { group: Size? = none, next: List<Step> = [] }
+// Leads to another state when this byte is read.
 type Step { byte: u8, state: Size }
 
+// Each state has its steps, and the group of the spelling that has just been read, if one has.
 // Reading starts in the first state.
 pub type Lexicon {
-  states: List<State>,
+  steps: List<List<Step>>,
+  groups: List<Size?>,
   pub readonly longest_spelling: Size,  // in bytes
-} where states.size > 0 and states[0].group is none
+} where steps.size > 0 and groups.size == steps.size and groups[0] is none
 
-fn State.after(self, byte: u8) -> Size? { @next.first_where(step => step.byte == byte)?.state }
+fn state_for(byte: u8, steps: [Step]) -> Size? {
+  steps.first_where(step => step.byte == byte)?.state
+}
 
 // The state after `letters` have been read, or none if no spelling ends in them.
 spec fn Lexicon.state_after(self, letters: [u8]) -> Size? {
   decreases letters.size
 
   if letters.is_empty() { return 0 }
-  (try @states.get(try @state_after(letters[1..]))).after(letters[0])
+  state_for(letters[0], try @steps.get(try @state_after(letters[1..])))
 }
 
 pub spec fn Lexicon.group_of(self, letters: [u8]) -> Size? {
-  (try @states.get(try @state_after(letters))).group
+  try @groups.get(try @state_after(letters))
 }
 
 proof fn nothing_ends_in(lexicon: Lexicon, before: [u8], letters: [u8]) {
@@ -60,7 +61,7 @@ pub fn Lexicon.endings(self, letters: [u8]) -> List<Ending> {
   for start, byte in reverse letters {
     invariant @state_after(letters[start..]) == state
 
-    state = @states[state].after(byte) else {
+    state = state_for(byte, @steps[state]) else {
       prove every earlier in 0..=start { @state_after(letters[earlier..]) is none } by {
         nothing_ends_in(self, letters[earlier..start], letters[start..])
       }
@@ -68,7 +69,7 @@ pub fn Lexicon.endings(self, letters: [u8]) -> List<Ending> {
       break
     }
 
-    if @states[state].group is some(group) { found.push(Ending { start, group }) }
+    if @groups[state] is some(group) { found.push(Ending { start, group }) }
   }
 
   found
@@ -101,7 +102,7 @@ pub fn Lexicon.word_endings(self, phrase: [Text]) -> List<Ending> {
     for at, byte in reverse key.bytes {
       invariant @state_after(key.bytes[at..] + later) == state
 
-      state = @states[state].after(byte) else {
+      state = state_for(byte, @steps[state]) else {
         proof nothing_ends_in(self, key.bytes[..at], key.bytes[at..] + later)
         prove every earlier in 0..=start { @state_after(joined(phrase[earlier..])) is none } by {
           nothing_ends_in(self, joined(phrase[earlier..start]), joined(phrase[start..]))
@@ -112,131 +113,95 @@ pub fn Lexicon.word_endings(self, phrase: [Text]) -> List<Ending> {
       }
     }
 
-    if @states[state].group is some(group) { found.push(Ending { start, group }) }
+    if @groups[state] is some(group) { found.push(Ending { start, group }) }
   }
 
   found
 }
 
-// A place between two words of a phrase on this line, or at one of its ends. `pieces` are the ways
-// to write the words just before it, so the phrase's start has none.
-type Joint { line: Size, pieces: List<Piece> }
-
-// Some letters that come just after the joint at this position.
-type Piece { joint: Size, letters: [u8] }
-
+// Lines are merged twice. `Written` merges those that write the same spelling, to know which
+// variants may go in a phrase. Only the finished states show that two lines share a mix, so
+// `merge_groups` does it again. That isn't fed back, since variants go in for one step only.
 pub fn Lexicon.new(lines: [List<Phrase>]) -> Lexicon {
   written = Written.new(lines)
-  var joints = List<Joint>(), ends = List<Piece>()
-  for line, phrases in lines {
-    for phrase in phrases {
-      origin = joints.size
-      for end in 0..=phrase.size {
-        joints.push(Joint { line, pieces: written.pieces_before(end, phrase, origin) })
-      }
-
-      ends.push(Piece { joint: joints.size - 1, letters: [] })
-    }
+  layout = Layout.new(lines, written)
+  (steps, finishes) = build_states(layout)
+  Lexicon {
+    groups: merge_groups(finishes, steps.size),
+    steps,
+    longest_spelling: layout.longest_path(),
   }
+}
 
-  // Each state stands for all that may be left to read of any phrase.
-  var states: List<State> = [State {}], waiting: List<(Size, List<Piece>)> = [(0, ends)]
-  var shared = Map<List<Piece>, Size>(), groups = UnionFind.new()
-  while waiting.pop() is some((at, unread)) {
-    for piece in unread {
-      Joint { line, pieces } = joints[piece.joint]
-      if not piece.letters.is_empty() or not pieces.is_empty() { continue }
-      if states[at].group is some(other) { _ = groups.union(other, line) }
-      states[at].group = line
+// What may be left to read of a phrase: these letters, and then any path back from this joint.
+type Rest { joint: Size, letters: [u8] }
+
+// A state in which a whole spelling from this line has been read.
+type Finish { state: Size, line: Size }
+
+// Each state stands for every rest that its bytes can leave. In the example in joints.stet, reading
+// "kar" leaves just joint 1. An "n" then leaves "kyo" or "kyu", before joint 0.
+fn build_states(layout: Layout) -> (List<List<Step>>, List<Finish>) {
+  whole = layout.ends.map(joint => Rest { joint, letters: [] })
+  var steps: List<List<Step>> = [[]], waiting: List<(Size, List<Rest>)> = [(0, whole)]
+  var shared = Map<List<Rest>, Size>(), finishes = List<Finish>()
+  while waiting.pop() is some((at, rests)) {
+    for rest in rests {
+      Joint { line, ways, .. } = layout.joints[rest.joint]
+      if rest.letters.is_empty() and ways.is_empty() { finishes.push(Finish { state: at, line }) }
     }
 
-    for byte, left in after_each_byte(unread, joints) {
+    for byte, left in after_each_byte(rests, layout.joints) {
       // Two ways to write a word meet again at its joint, which keeps the automaton small.
-      is_at_joint = left.any(piece => piece.letters.is_empty())
-      state = if is_at_joint { shared.get_or_insert(left, states.size) } else { states.size }
-      states[at].next.push(Step { byte, state })
-      if state == states.size {
-        states.push(State {})
+      is_at_joint = left.any(rest => rest.letters.is_empty())
+      state = if is_at_joint { shared.get_or_insert(left, steps.size) } else { steps.size }
+      steps[at].push(Step { byte, state })
+      if state == steps.size {
+        steps.push([])
         waiting.push((state, left))
       }
     }
   }
 
-  for edit state in states {
-    if state.group is some(line) { state.group = groups.find(line) }
-  }
-
-  Lexicon { states, longest_spelling: longest_spelling(joints) }
+  (steps, finishes)
 }
 
-// What's left to read after each byte that can be read next.
-fn after_each_byte(unread: [Piece], joints: [Joint]) -> Map<u8, List<Piece>> {
-  var after = Map<u8, List<Piece>>()
-  for at, piece in unread {
-    ways = if piece.letters.is_empty() {
-      joints[piece.joint].pieces[..]
+// What's left to read after each byte that can be read next. Each list is in order, with no
+// repeats, so that equal ones can share a state.
+fn after_each_byte(rests: [Rest], all: [Joint]) -> Map<u8, List<Rest>> {
+  var after = Map<u8, List<Rest>>()
+  for rest in rests {
+    if rest.letters.is_empty() {
+      for way in all[rest.joint].ways { read_last(edit after, way.from, way.letters) }
     } else {
-      unread[at..at + 1]
-    }
-
-    for Piece { joint, letters } in ways {
-      last = letters.size - 1
-      after.get_or_insert(letters[last], []).push(Piece { joint, letters: letters[..last] })
+      read_last(edit after, rest.joint, rest.letters)
     }
   }
 
   for _, edit left in after {
-    left.sort_by(piece => (piece.joint, piece.letters))
+    left.sort_by(rest => (rest.joint, rest.letters))
     left.dedup()
   }
 
   after
 }
 
-fn longest_spelling(joints: [Joint]) -> Size {
-  var longest = List<Size>()
-  for joint in joints {
-    longest.push(joint.pieces.map(piece => longest[piece.joint] + piece.letters.size).max() else 0)
-  }
+fn read_last(edit after: Map<u8, List<Rest>>, joint: Size, letters: [u8]) {
+  from letters
 
-  longest.max() else 0
+  last = letters.size - 1
+  after.get_or_insert(letters[last], []).push(Rest { joint, letters: letters[..last] })
 }
 
-// The list's spellings without their spaces, and without any mixes.
-type Written { group_by_spelling: Map<Text, Size>, spellings_by_group: List<List<Text>> }
-
-fn Written.new(lines: [List<Phrase>]) -> Written {
-  var group_by_spelling = Map<Text, Size>(), groups = UnionFind.new()
-  for line, phrases in lines {
-    for phrase in phrases {
-      _ = groups.union(group_by_spelling.get_or_insert(phrase.join(""), line), line)
-    }
+// Returns each state's group. Lines that finish in the same state share a spelling.
+fn merge_groups(finishes: [Finish], states: Size) -> List<Size?> {
+  var groups = List<Size?>.filled(states, none), lines = UnionFind.new()
+  for Finish { state, line } in finishes {
+    if groups[state] is some(other) { _ = lines.union(other, line) }
+    groups[state] = line
   }
 
-  var spellings_by_group = List.filled(lines.size, List<Text>())
-  for spelling, edit group in group_by_spelling {
-    group = groups.find(group)
-    spellings_by_group[group].push(spelling)
-  }
+  for Finish { state, line } in finishes { groups[state] = lines.find(line) }
 
-  Written { group_by_spelling, spellings_by_group }
-}
-
-// The ways to write the words of `phrase` just before `end`. Its first joint is at `origin`.
-fn Written.pieces_before(self, end: Size, phrase: [Text], origin: Size) -> List<Piece> {
-  var pieces = List<Piece>()
-  for start in 0..end {
-    if start == end - 1 {
-      pieces.push(Piece { joint: origin + start, letters: phrase[start].bytes })
-    }
-
-    // The whole phrase's variants have their own joints.
-    if end - start == phrase.size { continue }
-    group = @group_by_spelling.get(phrase[start..end].join("")) else continue
-    for spelling in @spellings_by_group[group] {
-      pieces.push(Piece { joint: origin + start, letters: spelling.bytes })
-    }
-  }
-
-  pieces
+  groups
 }

@@ -1,7 +1,7 @@
 // Lists the phrases that might be a poem's refrain. A tail is some of a line's last words, but
 // never all of them.
 import ./couplets { Couplet }
-import ./lexicon { Phrase }
+import ./joints { Phrase }
 import ./locate
 import ./rhyme
 import ./variants { Variants }

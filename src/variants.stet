@@ -2,7 +2,8 @@
 // "کیوں کر = کیونکر". A phrase here is a list of words' keys.
 part matcher
 
-import ./lexicon { Ending, Lexicon, Phrase }
+import ./joints { Phrase }
+import ./lexicon { Ending, Lexicon }
 import ./rhyme
 import ./words
 

@@ -140,6 +140,10 @@ test "a list works as if its phrases had every mix of their words' variants list
     for spelling in group { expect listed.standard([spelling]) == first[0].join(" ") }
   }
 
+  // The search relies on this being no less, and would be slower if it were more.
+  sizes = groups.flat_map(group => group.map(spelling => spelling.size))
+  expect listed.longest_spelling() == sizes.max()
+
   phrases = lines.flat_map(line => line) + List.filled_by(5, _ => draw_phrase(edit rng))
   all_spellings = phrases.map(phrase => mixes(phrase, groups))
   all_lists = all_spellings.map(spellings => spellings.keys())
