@@ -18,7 +18,17 @@ pub data Way { from: Size, letters: [u8] }
 // `ends` has the position of each phrase's last joint.
 pub data Layout { joints: List<Joint>, ends: List<Size> }
 
+pub spec fn are_measured(joints: [Joint]) -> Bool {
+  every joint in joints {
+    every way in joint.ways {
+      way.from < joints.size and joints[way.from].longest + way.letters.size <= joint.longest
+    }
+  }
+}
+
 pub fn Layout.new(lines: [List<Phrase>], written: Written) -> Layout {
+  claim are_measured(result.joints)
+
   var joints = List<Joint>(), ends = List<Size>()
   for line, phrases in lines {
     for phrase in phrases {

@@ -4,6 +4,8 @@
 // A listed phrase may also be written with a variant in the place of any of its words. A list of
 // those mixes would grow exponentially, so the spellings are kept as a finite automaton. It reads
 // bytes from last to first, since it's the ends of lines that are compared.
+part proofs/lexicon
+
 import graph { UnionFind }
 import ./joints { Joint, Layout, Phrase, Written }
 
@@ -17,29 +19,33 @@ pub type Lexicon {
   groups: List<Size?>,
   pub readonly longest_spelling: Size,  // in bytes
 } where steps.size > 0 and groups.size == steps.size and groups[0] is none
+  // No spelling is longer than that, not even a mix. The search for a refrain stops early by it.
+  claim every letters: [u8] {
+    if @group_of(letters) is not none { letters.size <= @longest_spelling }
+  }
 
 fn state_for(byte: u8, steps: [Step]) -> Size? {
   steps.first_where(step => step.byte == byte)?.state
 }
 
 // The state after `letters` have been read, or none if no spelling ends in them.
-spec fn Lexicon.state_after(self, letters: [u8]) -> Size? {
+spec fn state_after(steps: [List<Step>], letters: [u8]) -> Size? {
   decreases letters.size
 
   if letters.is_empty() { return 0 }
-  state_for(letters[0], try @steps.get(try @state_after(letters[1..])))
+  state_for(letters[0], try steps.get(try state_after(steps, letters[1..])))
 }
 
 pub spec fn Lexicon.group_of(self, letters: [u8]) -> Size? {
-  try @groups.get(try @state_after(letters))
+  try @groups.get(try state_after(@steps, letters))
 }
 
-proof fn nothing_ends_in(lexicon: Lexicon, before: [u8], letters: [u8]) {
-  require lexicon.state_after(letters) is none
-  claim lexicon.state_after(before + letters) is none
+proof fn nothing_ends_in(steps: [List<Step>], before: [u8], letters: [u8]) {
+  require state_after(steps, letters) is none
+  claim state_after(steps, before + letters) is none
   decreases before.size
 
-  if before.size > 0 { nothing_ends_in(lexicon, before[1..], letters) }
+  if before.size > 0 { nothing_ends_in(steps, before[1..], letters) }
 }
 
 // A spelling that runs from `start` to the end of some letters, or of some words.
@@ -59,11 +65,11 @@ pub fn Lexicon.endings(self, letters: [u8]) -> List<Ending> {
 
   var found = List<Ending>(), state: Size = 0
   for start, byte in reverse letters {
-    invariant @state_after(letters[start..]) == state
+    invariant state_after(@steps, letters[start..]) == state
 
     state = state_for(byte, @steps[state]) else {
-      prove every earlier in 0..=start { @state_after(letters[earlier..]) is none } by {
-        nothing_ends_in(self, letters[earlier..start], letters[start..])
+      prove every earlier in 0..=start { state_after(@steps, letters[earlier..]) is none } by {
+        nothing_ends_in(@steps, letters[earlier..start], letters[start..])
       }
 
       break
@@ -95,17 +101,19 @@ pub fn Lexicon.word_endings(self, phrase: [Text]) -> List<Ending> {
 
   var found = List<Ending>(), state: Size = 0
   for start, key in reverse phrase {
-    invariant @state_after(joined(phrase[start..])) == state
+    invariant state_after(@steps, joined(phrase[start..])) == state
 
     spec later = joined(phrase[start + 1..])
     prove joined(phrase[start..]) == key.bytes + later
     for at, byte in reverse key.bytes {
-      invariant @state_after(key.bytes[at..] + later) == state
+      invariant state_after(@steps, key.bytes[at..] + later) == state
 
       state = state_for(byte, @steps[state]) else {
-        proof nothing_ends_in(self, key.bytes[..at], key.bytes[at..] + later)
-        prove every earlier in 0..=start { @state_after(joined(phrase[earlier..])) is none } by {
-          nothing_ends_in(self, joined(phrase[earlier..start]), joined(phrase[start..]))
+        proof nothing_ends_in(@steps, key.bytes[..at], key.bytes[at..] + later)
+        prove every earlier in 0..=start {
+          state_after(@steps, joined(phrase[earlier..])) is none
+        } by {
+          nothing_ends_in(@steps, joined(phrase[earlier..start]), joined(phrase[start..]))
           prove phrase[earlier..] == phrase[earlier..start] + phrase[start..]
         }
 
@@ -142,25 +150,50 @@ type Finish { state: Size, line: Size }
 // Each state stands for every rest that its bytes can leave. In the example in joints.stet, reading
 // "kar" leaves just joint 1. An "n" then leaves "kyo" or "kyu", before joint 0.
 fn build_states(layout: Layout) -> (List<List<Step>>, List<Finish>) {
+  proved require joints.are_measured(layout.joints)
+  claim every letters: [u8] {
+    if state_after(result.0, letters) is not none {
+      letters.size == 0 or any joint in layout.joints { letters.size <= joint.longest }
+    }
+  }
+
   whole = layout.ends.map(joint => Rest { joint, letters: [] })
+  spec top = height(whole, layout.joints)
   var steps: List<List<Step>> = [[]], waiting: List<(Size, List<Rest>)> = [(0, whole)]
   var shared = Map<List<Rest>, Size>(), finishes = List<Finish>()
+  spec var heights: [Int] = [top]
   while waiting.pop() is some((at, rests)) {
+    invariant steps.size > 0 and go_down(steps, heights) and heights[0] == top
+    invariant every (state, left) in waiting { has_height(state, left, heights, layout.joints) }
+    invariant every left, state in shared { has_height(state, left, heights, layout.joints) }
+
     for rest in rests {
       Joint { line, ways, .. } = layout.joints[rest.joint]
       if rest.letters.is_empty() and ways.is_empty() { finishes.push(Finish { state: at, line }) }
     }
 
     for byte, left in after_each_byte(rests, layout.joints) {
+      invariant steps.size > 0 and go_down(steps, heights) and heights[0] == top
+      invariant every (state, later) in waiting { has_height(state, later, heights, layout.joints) }
+      invariant every known, state in shared { has_height(state, known, heights, layout.joints) }
+      invariant has_height(at, rests, heights, layout.joints)
+
       // Two ways to write a word meet again at its joint, which keeps the automaton small.
       is_at_joint = left.any(rest => rest.letters.is_empty())
       state = if is_at_joint { shared.get_or_insert(left, steps.size) } else { steps.size }
       steps[at].push(Step { byte, state })
       if state == steps.size {
         steps.push([])
+        spec heights = heights + [height(left, layout.joints)]
         waiting.push((state, left))
       }
     }
+  }
+
+  prove every letters: [u8] {
+    if state_after(steps, letters) is not none { letters.size <= heights[0] }
+  } by {
+    reading_goes_down(steps, heights, letters)
   }
 
   (steps, finishes)
@@ -169,8 +202,13 @@ fn build_states(layout: Layout) -> (List<List<Step>>, List<Finish>) {
 // What's left to read after each byte that can be read next. Each list is in order, with no
 // repeats, so that equal ones can share a state.
 fn after_each_byte(rests: [Rest], all: [Joint]) -> Map<u8, List<Rest>> {
+  proved require joints.are_measured(all)
+  claim every _, left in result { height(left, all) < height(rests, all) }
+
   var after = Map<u8, List<Rest>>()
   for rest in rests {
+    invariant are_below(after, height(rests, all), all)
+
     if rest.letters.is_empty() {
       for way in all[rest.joint].ways { read_last(edit after, way.from, way.letters) }
     } else {

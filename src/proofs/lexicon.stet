@@ -1,0 +1,44 @@
+// Why no spelling is longer than `longest_spelling`. Each state has a height, which is the most
+// bytes that may be left to read there, and each step leads to a lower one.
+part of lexicon
+
+spec fn size_of(rest: Rest, all: [Joint]) -> Int {
+  (all.get(rest.joint)?.longest else 0) + rest.letters.size
+}
+
+spec fn height(rests: [Rest], all: [Joint]) -> Int {
+  claim result >= 0 and every rest in rests { size_of(rest, all) <= result }
+  claim result == 0 or any rest in rests { size_of(rest, all) == result }
+
+  rests.map(rest => size_of(rest, all)).max() else 0
+}
+
+// Whether all that's left after any byte is lower than `limit`.
+spec fn are_below(after: Map<u8, List<Rest>>, limit: Int, all: [Joint]) -> Bool {
+  every _, left in after {
+    limit > 0 and every rest in left { size_of(rest, all) < limit }
+  }
+}
+
+spec fn has_height(state: Int, rests: [Rest], heights: [Int], all: [Joint]) -> Bool {
+  0 <= state < heights.size and heights[state] == height(rests, all)
+}
+
+spec fn go_down(steps: [List<Step>], heights: [Int]) -> Bool {
+  heights.size == steps.size and every at, own in steps {
+    heights[at] >= 0 and every step in own {
+      step.state < steps.size and heights[step.state] < heights[at]
+    }
+  }
+}
+
+proof fn reading_goes_down(steps: [List<Step>], heights: [Int], letters: [u8]) {
+  require steps.size > 0 and go_down(steps, heights)
+  claim if state_after(steps, letters) is some(state) {
+    0 <= state < steps.size and letters.size + heights[state] <= heights[0]
+  }
+
+  decreases letters.size
+
+  if letters.size > 0 { reading_goes_down(steps, heights, letters[1..]) }
+}
