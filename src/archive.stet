@@ -160,7 +160,7 @@ pub fn Archive.correct(self, name: Str, phrase: List<Text>?, listed: Variants) -
 
   // What's saved is what the writer made of that text and this phrase.
   claim before fields.corrected_file(file, poem) {
-    any writer.store_with(text, chosen, _) returned made {
+    any writer.store_corrected(text, chosen, _) returned made {
       made == poem and chosen == phrase and was_read_as(@path_of(name), file, text)
     }
   }
@@ -174,7 +174,7 @@ pub fn Archive.correct(self, name: Str, phrase: List<Text>?, listed: Variants) -
   }
 
   text = readers.read(file).text catch Damage(damage) { fail Refusal.damaged(damage) }
-  poem = writer.store_with(text, phrase, listed)
+  poem = writer.store_corrected(text, phrase, listed)
   if phrase is not none and poem.shortened_count() == 0 { fail Refusal.no_such_ending }
   corrected = fields.corrected_file(file, poem) catch json.Error(error) {
     fail Refusal.damaged(:own_reader(error))

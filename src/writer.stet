@@ -1,4 +1,5 @@
-// Turns a poem's text into its stored form.
+// Turns a poem's text into its stored form. `store` finds the refrain, and `store_corrected` is
+// given it.
 part proofs/writer
 
 import ./couplets { Couplet, Verse }
@@ -8,6 +9,31 @@ import ./rhyme
 import ./stored { Span, Stored }
 import ./variants { Variants }
 import ./words
+
+// What holds of every stored form, however its refrain was chosen.
+spec fn is_faithful(file: Stored, text: Str) -> Bool {
+  has_exact_text(file, text) and cuts_whole_words(file, text) and has_each_spelling_once(file)
+}
+
+spec fn has_exact_text(file: Stored, text: Str) -> Bool {
+  file.lines.size == text.parts('\n').size
+    and every i, line in text.parts('\n') { stored.expands_to(file.lines[i], file.refrain, line) }
+}
+
+// No word is ever cut in two, and no line is all refrain.
+spec fn cuts_whole_words(file: Stored, text: Str) -> Bool {
+  every i, line in text.parts('\n') {
+    if file.lines.get(i) is some(:shortened(short)) {
+      is_closing_words(line, short.before.size, line.size - short.after.size)
+    }
+  }
+}
+
+spec fn has_each_spelling_once(file: Stored) -> Bool {
+  every i in 0..file.refrain.size {
+    every j in 0..i { file.refrain[i] != file.refrain[j] }
+  }
+}
 
 // Whether `start..end` is some whole words that close the line, with another word before them.
 spec fn is_closing_words(line: [u8], start: Int, end: Int) -> Bool {
@@ -43,18 +69,9 @@ spec fn is_cut_by(file: Stored, poem: [Couplet], found: Refrain, listed: Variant
     }
 }
 
+// Stores a poem with the refrain that's found in it, if one is.
 pub fn store(text: Str, listed: Variants) -> Stored {
-  claim result.lines.size == text.parts('\n').size
-  claim every i, line in text.parts('\n') {
-    stored.expands_to(result.lines[i], result.refrain, line)
-  }
-
-  // No word is ever cut in two, and no line is all refrain.
-  claim every i, line in text.parts('\n') {
-    if result.lines[i] is :shortened(short) {
-      is_closing_words(line, short.before.size, line.size - short.after.size)
-    }
-  }
+  claim is_faithful(result, text)
 
   // Every cut is a spelling of the one refrain that was found, and all else is kept in full.
   claim if couplets.find(text.split('\n').list()) returns poem {
@@ -65,11 +82,6 @@ pub fn store(text: Str, listed: Variants) -> Stored {
         result.refrain.is_empty()
       }
     }
-  }
-
-  // No spelling is stored twice.
-  claim every i in 0..result.refrain.size {
-    every j in 0..i { result.refrain[i] != result.refrain[j] }
   }
 
   lines = text.split('\n').list()
@@ -104,20 +116,10 @@ spec fn opens_departure(position: Int, file: Stored, poem: [Couplet]) -> Bool {
     }
 }
 
-// Stores a poem with a refrain that the user chose, which needs no rhyme or other sign. `phrase`
-// has its words' keys, or is none for no refrain.
-pub fn store_with(text: Str, phrase: List<Text>?, listed: Variants) -> Stored {
-  claim result.lines.size == text.parts('\n').size
-  claim every i, line in text.parts('\n') {
-    stored.expands_to(result.lines[i], result.refrain, line)
-  }
-
-  // No word is ever cut in two, and no line is all refrain.
-  claim every i, line in text.parts('\n') {
-    if result.lines[i] is :shortened(short) {
-      is_closing_words(line, short.before.size, line.size - short.after.size)
-    }
-  }
+// Stores a poem for a correction. The user chose its refrain, which needs no rhyme or other sign.
+// `phrase` has its words' keys, or is none for no refrain.
+pub fn store_corrected(text: Str, phrase: List<Text>?, listed: Variants) -> Stored {
+  claim is_faithful(result, text)
 
   claim if phrase is none {
     every line in result.lines { line is :full(_) }
@@ -154,11 +156,6 @@ pub fn store_with(text: Str, phrase: List<Text>?, listed: Variants) -> Stored {
         is_shortened(result, couplet.second) or not is_shortened(result, couplet.first)
       }
     }
-  }
-
-  // No spelling is stored twice.
-  claim every i in 0..result.refrain.size {
-    every j in 0..i { result.refrain[i] != result.refrain[j] }
   }
 
   lines = text.split('\n').list()
@@ -253,6 +250,15 @@ spec fn is_span_from(span: Span, start: Int, verse: Verse) -> Bool {
   1 <= start < verse.words.size
     and span.start == verse.words[start].span.start
     and span.end == verse.words[verse.words.size - 1].span.end
+}
+
+// Whether the verse has a span from the word at `start`, or has no span if that's none.
+spec fn has_span_from(spans: Map<Int, Span>, verse: Verse, start: Int?) -> Bool {
+  if spans.get(verse.position) is some(span) {
+    start is some(word) and is_span_from(span, word, verse)
+  } else {
+    start is none
+  }
 }
 
 // Whether this occurrence of the refrain is at `span`, in the line at `position`.

@@ -8,7 +8,7 @@ fn check(poem: Str, list: Str = "", typed: Str? = none) {
   expected = poem.replace(" / ", "\n")
   (text, listed) = (without_brackets(expected), Variants.parse(list))
   file = if typed is some(chosen) {
-    store_with(text, words.keys(chosen), listed)
+    store_corrected(text, words.keys(chosen), listed)
   } else {
     store(text, listed)
   }
@@ -390,7 +390,7 @@ test "a couplet that departs from a typed refrain stays in full if most couplets
 
 test "with no refrain chosen, every line goes in full" {
   text = "hua hai\ndawa hai\nbezar\nmajra hai\n"
-  poem = store_with(text, none, Variants.empty())
+  poem = store_corrected(text, none, Variants.empty())
   expect with_brackets(poem) == text and poem.refrain.is_empty()
 }
 

@@ -1,4 +1,4 @@
-// The lemmas behind the claims of `store`.
+// The lemmas behind the writer's claims, and the terms that only they and their steps use.
 part of writer
 
 // Whether a cut from any of the verse's words, but the first, takes whole words.
@@ -17,14 +17,6 @@ proof fn cuts_are_whole(lines: [Str], verse: Verse) {
   claim is_cut_whole(lines, verse)
 
   prove words.is_word_of(lines[verse.position], verse.words[0])
-}
-
-spec fn has_span_from(spans: Map<Int, Span>, verse: Verse, start: Int?) -> Bool {
-  if spans.get(verse.position) is some(span) {
-    start is some(word) and is_span_from(span, word, verse)
-  } else {
-    start is none
-  }
 }
 
 spec fn are_spans_of(
