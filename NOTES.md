@@ -24,7 +24,7 @@
 - Spaces, hyphens, zero-width characters, tatweel, punctuation around words, verse numbers and Unicode composition don't affect a match, in a refrain or in a review. Storing a poem again may move those that are around its refrain's words out of the refrain. Case and Arabic forms of Urdu letters do affect a match, so list those as variants.
 - Urdu's optional marks are all but madda and hamza. They affect a match within a refrain, but not a rhyme. Two words that differ only in those marks, listed variants or both count as one word before a refrain, at the ends of the opening couplet's lines and in a review, whether or not the list has the marks.
 - Variants apply to whole words. One that's joined to another word of the refrain only matches if those words are apart in the opening line or some couplet's second line, or for a correction, as I type them. With `kya = kia`, `--refrain "kya hai"` matches `kiahai`, but `--refrain kyahai` doesn't match `kia hai`.
-- A listed phrase may have variants in the places of any of its words, singly or several together, wherever variants apply. Lines of the list that share a spelling, even such a mix, are merged.
+- A listed phrase may have variants in the places of any of its words, singly or several together, wherever variants apply. So with `kyun kar = kaise` and `kyun = kyon`, `kyon kar` matches `kaise`. Lines of the list that share a spelling, even such a mix, are merged.
 
 ### Rhyme
 - Words rhyme in writing if they end in the same letter. Variants don't apply to this.
@@ -46,16 +46,24 @@
 - Urdu comes first, letter by letter in the order of its alphabet, whatever its spacing, optional marks or Arabic forms. Other scripts follow in Unicode's order, so capitals come before small letters. Poems with no refrain come last.
 - A cell that a spreadsheet would run as a formula, such as the name `-a`, has a `'` before it.
 
+### Supplying a poem again, and refreshing
+- A file that's kept is left byte for byte and indexed as it is, which is no failure. An added field may be at its top or in a line.
+- The old writer's files don't say who chose their refrain, so either kind of run can lengthen one that was entered there, or find it in more lines.
+- A refresh goes in order of name, and prints the poems that change. It leaves a file in which the same words of the same lines would be shortened. One that it has to keep counts as unchanged. Unless that one is corrected, the reason goes to standard error each time that it would otherwise have changed.
+
 ### Reviews and corrections
+- A review goes in order of name. A couplet departs there if its second line is in full though the poem has a refrain.
+- For a poem with no refrain, a review names the commonest last word of the lines that have a word. Otherwise it names the commonest word before the refrain, counting every shortened line, even one with no word there. The word has to be in at least two of those lines and more than a third. A tie goes to the first, and it's shown as first written.
+- A correction needs no rhyme, and one line is enough. A line that's in no couplet, such as a title, is shortened like any other. I can correct a poem to what it already has.
+- A correction is refused, and the file left as it is, if the poem is absent or damaged, if no line ends in my words, or if an added field can't be kept, as in a line that would now be in full.
 - Both count the lines of the poem's text, even if a hand-edited file has several of them in one stored line. A field that was added to such a stored line can't be kept, since it belongs to no one line.
-- In a review, a shortened line that has no word before its refrain still counts as a line.
-- In a correction, a line that's in no couplet, such as a title, is shortened like any other.
-- A correction lays the file out afresh, with the mark first. Added fields keep their order, and are copied just as they're written.
+- A correction lays the file out afresh, with the mark `"corrected": true` first. Added fields keep their order, and are copied just as they're written. A different text that replaces the poem is uncorrected.
 - `"corrected"` is an added field if it's in a line, or has any value but `true`. At the top of the file, such a field can't be kept beside the mark, so a correction is refused.
 
 ### Runs and files
-- Two poems with the same name in one run are refused before anything is stored. A flag that's given twice, such as `--replace`, counts once.
-- A correction in a missing archive makes the folder and its index, and refuses the poem as absent.
-- A file in the archive is damaged if either this program or the old reader can't read it. That includes one that isn't JSON, as with `NaN` in an added field, and one that repeats a field of the format. It's reported, left out of the index, and only overwritten with `--replace`. A refresh also reports a poem that the disk fails to read or save, and doesn't count it.
+- `--review`, `--correct` and `--refresh` take `--variants`, but no poems, no `--replace` and not each other. A run with none of them and no poems just rebuilds the index.
+- A run is refused before anything is written if two of its poems have the same name, or if `--variants`, `--correct` or `--refrain` is given twice, which it then names. A flag that's given twice, such as `--replace`, counts once.
+- A review and a refresh need an archive that exists. A correction in a missing one makes the folder and its index, and refuses the poem as absent.
+- A file in the archive is damaged if either this program or the old reader can't read it. That includes one that isn't JSON, as with `NaN` in an added field, and one that repeats a field of the format. It's reported, left out of the index and of a review's or a refresh's count, and only overwritten with `--replace`. A refresh also reports a poem that it fails to read or save, and doesn't count it.
 - Even `--replace` doesn't overwrite a file that the disk fails to read, since it may hold a correction. Nor does it overwrite a damaged correction from which either reader still gets the text that I supply, as when an editor has added a byte-order mark.
 - No file in the archive is saved through a symbolic link, and none is read through one that leads out of the folder. The folder itself may be a link.

@@ -1,10 +1,18 @@
 # Ghazal Refrain Writer
 
-Adds poems to an Urdu poetry archive. It finds each ghazal's refrain (radif), despite spacing and the spelling variants that you list, and stores each way of writing it once. The archive's old Python reader expands every file to exactly the text that you supplied.
+This program adds poems to an archive of Urdu poetry. It finds each poem's refrain, stores each way of writing it once, and indexes the archive by refrain and rhyme. It never alters a poet's wording, so the archive's old Python reader gives back exactly the text that you supplied.
 
-## Running it
+A ghazal is a poem made of **couplets,** which are pairs of lines. Often each couplet ends in the same words, the **refrain** (radif). Just before them comes a word that changes each time but keeps the **rhyme** (qafiya). The opening couplet usually has them in both its lines. In this one by Mir, the refrain is `ki si hai`, and *habab*, *sarab* and *gulab* rhyme:
 
-Building needs Python 3.11 and a C compiler. Keep the program beside the folder main.foreign that's built with it.
+    hasti apni habab ki si hai
+    ye numaish sarab ki si hai
+
+    nazuki us ke lab ki kya kahiye
+    pankhuri ik gulab ki si hai
+
+## Storing poems
+
+You need Stet, Python 3.11 and a C compiler to build the program. Keep it beside the folder main.foreign that's built with it. This stores the sample poems in a new archive, tmp/archive:
 
     $ stet build
     $ tmp/main tmp/archive samples/*.txt --variants samples/spellings.list
@@ -13,23 +21,24 @@ Building needs Python 3.11 and a C compiler. Keep the program beside the folder 
     naghma: no refrain
     indexed 3 poems, 2 with a refrain
 
-- **A poem** is a UTF-8 file, in Urdu, Devanagari or Roman script, with two lines for each couplet. Blank lines between couplets are optional, but a title needs one after it, as does a poet's name under it. NAME.txt is stored as NAME.ghazal.json. A different text with that name is refused, unless you pass `--replace`.
-- **A poem that you supply again** is left byte for byte if any word would drop out of its stored refrain, in any line. The run prints `NAME: kept the stored refrain in N lines: REFRAIN`, which is no failure. Otherwise whatever is found now is stored, unless the file has added fields. With `--replace`, it always is, unless you've corrected the poem. The old writer's files don't say who chose their refrain, so one that was entered there can still be lengthened, or found in more lines.
-- **A field that you add** to a stored file, such as `"poet"` at the top or `"note"` in a line, makes a run leave that file byte for byte, unless it corrects that poem. If you supply the poem again, the run prints `NAME: kept the stored file, which has added fields`, which is no failure, and indexes it as it's stored. `--replace` stores it afresh, without those fields, unless it's the text of a corrected poem.
-- **The variants** are lines such as `hai = hay = he`. A spelling may have several words, and `#` starts a comment. Such a phrase also counts as listed with its words' own variants, so with `kyun kar = kaise` and `kyun = kyon`, `kyon kar` matches `kaise`. Limits says how far that goes.
-- **The index,** refrain-index.csv, lists the poems by refrain and written rhyme ending, as in `ki si hai,ab,hasti`. Refrains that differ only in spaces or hyphens are shown in the form that most of their poems have. Each run but a review rebuilds it from the whole folder, including the old writer's files, so pass the same variants each time. With no poems, that's all that a run does.
-- **The exit code** is 1 if some poem couldn't be stored, corrected, refreshed, reviewed or indexed, though the others were, and 2 if the run couldn't start. That includes giving `--variants`, `--correct` or `--refrain` twice: the run names the option, and writes nothing.
+Each poem is a UTF-8 file in Urdu, Devanagari or Roman script. Blank lines between its couplets are optional, but a title needs one after it, as does a poet's name under it. NAME.txt is stored as NAME.ghazal.json. There, a line that follows the poem's pattern of rhyme and refrain is shortened, and a couplet that departs from it is kept in full.
 
-The old module, legacy/ghazal_store.py, describes the file format. It expands a poem, or stores one with a refrain that you type:
+The optional list of **variants** names spellings that count as the same, in lines such as `hai = hay = he`. A spelling may have several words, and `#` starts a comment.
+
+The **index,** refrain-index.csv, has a row for each poem, such as `ki si hai,ab,hasti`. Every run but a review rebuilds it from the whole archive, so pass the same variants each time.
+
+The old module, legacy/ghazal_store.py, describes the file format. It can expand a poem, or store one with a refrain that you type:
 
     $ python3 legacy/ghazal_store.py expand tmp/archive/hasti.ghazal.json
     $ python3 legacy/ghazal_store.py store samples/hasti.txt "ki si hai" "ki  si hay"
 
-NOTES.md says exactly what counts as a refrain.
+## Storing a poem again
+
+If you supply a poem again, the run stores whatever it finds now. But it keeps the stored file, and says so, if a word would drop out of the refrain, or if you've added a field of your own, such as `"poet"`. It refuses a different text with the same name. Pass `--replace` to store the poem afresh in any of these cases.
 
 ## Reviewing and correcting
 
-This poem's title has no blank line after it, so its refrain is missed. A review shows that, and a correction mends it for good:
+`--review` prints doubts about the stored refrains, and writes nothing. `--correct` sets one poem's refrain to the words that you give, or to none with `--no-refrain`. This poem's refrain is missed because its title has no blank line after it:
 
     $ tmp/main tmp/archive samples/doubtful/umeed.txt --variants samples/spellings.list
     umeed: no refrain
@@ -44,21 +53,11 @@ This poem's title has no blank line after it, so its refrain is missed. A review
     umeed: kept the correction
     indexed 4 poems, 3 with a refrain
 
-- **`--review`** writes nothing, and needs an archive that exists. It prints these doubts in order of name, about the poems that you haven't corrected:
-  - `no refrain, but 4 of 7 lines end in: hai`, which counts the lines that have a word
-  - `before the refrain, 3 of 5 lines have: kya`, which counts the shortened lines, and may mean that the refrain is too short
-  - `line 8 departs: TEXT`, for each couplet whose second line is in full though the poem has a refrain
-
-  The first two name the commonest word, if it's in at least two of those lines and more than a third. Words that differ only in listed variants or optional marks count as one. A tie goes to the first, and it's shown as first written.
-- **`--correct NAME --refrain WORDS`** shortens each line that ends in WORDS, as whole words with a word before them. It needs no rhyme, and one line is enough. But if WORDS close at least two couplets, and more than half, a couplet whose second line lacks them stays in full. With **`--no-refrain`** instead, every line goes in full. You can correct a poem again, or confirm what it has. The file gains `"corrected": true`, and keeps your added fields.
-- **A correction is refused,** and the file left as it is, if the poem is absent or damaged, if no line ends in WORDS, or if an added field can't be kept, as in a line that would now be in full.
-- **A corrected poem that you supply again** is left byte for byte, even with `--replace`. A different text with `--replace` is stored afresh, uncorrected.
-
-`--review` and `--correct` take `--variants`, but no poems, no `--replace` and not each other.
+A review also shows each couplet that departs, and a word that often comes just before the refrain, which may mean that the refrain is too short. It has no doubts about a poem that you've corrected. A correction keeps your added fields, and lasts until you correct the poem again or replace it with a different text.
 
 ## Refreshing
 
-After you list a new spelling, a refresh applies it to the stored poems, without their source files. These were stored before `hay` and `ھے` were listed:
+After you list a new spelling, `--refresh` applies it to the stored poems, without their source files. These are first stored without the list that has `hay` and `ھے`:
 
     $ tmp/main tmp/early samples/*.txt
     dil-e-nadan: refrain in 3 lines: کیا ہے
@@ -71,11 +70,11 @@ After you list a new spelling, a refresh applies it to the stored poems, without
     refreshed 3 poems, 2 changed
     indexed 3 poems, 2 with a refrain
 
-- **`--refresh`** finds each poem's refrain afresh from its stored text, in order of name, and prints those that change. That includes the old writer's files. If the same words of the same lines would be shortened, the file is left byte for byte.
-- **It also leaves** a poem that you've corrected, a file with added fields, and one in which any word would drop out of the stored refrain. They count as unchanged. If one of the last two would otherwise have changed, standard error says why it was kept. Use `--correct` to change it.
-- **A damaged file** is reported, left as it is and not counted.
+A refresh leaves a poem that you've corrected, that has added fields, or whose refrain would lose a word. Use `--correct` to change one of those.
 
-`--refresh` needs an archive that exists. It takes `--variants`, but no poems and no other option.
+## Exit codes
+
+A run exits with 1 if some poem couldn't be stored, corrected, refreshed, reviewed or indexed, though the others were. It exits with 2 if it couldn't start.
 
 ## Limits
 
@@ -97,36 +96,45 @@ The poem's text is exact all the same. To mend a wrong refrain, use `--correct`.
 
 ## What you can rely on
 
-**Proved,** with where each proof stops
+### Proved
 
-The rules about a poem's lines are proved for its stored form, just before this program writes it as JSON. They don't cover a file that's left as it is, such as one from the old writer. Some steps around them are only tested: pairing the lines into couplets, reading your variants and working out which spellings they link, passing them on when a poem is supplied or corrected, and writing the same shortened lines into the file.
+The first five are proved of a poem's stored form, just before this program writes it as JSON. They don't cover a file that's left as it is, such as one from the old writer. A written rhyme means that the words end in the same letter, as NOTES.md defines that.
 
-- **The text.** Each line of a poem's stored form expands to exactly the line that was supplied, and none is added or lost. No spelling of a refrain is stored twice. The saved file's text is checked on every run.
-- **Whole words.** A refrain never starts or ends inside a word. It has a word before it, and no letter after it. A verse number, as in `hai(1)`, isn't part of a word. Which characters are letters or digits, and which end a word, is only tested.
-- **One refrain.** When a refrain is found for you, every shortened line ends in the same phrase, apart from spacing and your variants, and has the written rhyme before it if the poem has one. Each couplet's second line that ends that way is shortened, and so is its first line if that does too. Every other line is kept in full.
-- **No refrain without a sign.** A refrain that's found for you either follows a written rhyme in most couplets, or is in both lines of the opening one. If none is found, none is stored. Which phrase wins, that one is found when it should be, and the other rules in NOTES.md against mistaking a rhyme for a refrain are only tested.
-- **The opening couplet's rhyme.** If the opening couplet ends in two different words, and neither line ends in the letters of a newly found refrain, that refrain never rhymes with both, as `dil` does with `manzil` and `mehfil`. That goes for each spelling that's stored. Which words count as different is only tested.
-- **A written rhyme,** in the three rules above, means that the words end in the same letter, with the same marks attached to it, apart from optional marks. A Devanagari vowel counts as its sign. Which marks are optional, which are attached like the dot in ज़, and which vowel has which sign are only tested.
-- **A correction** shortens just the lines that end in your words, apart from spacing and your variants, and keeps in full a couplet that departs from most. With `--no-refrain`, it shortens none. The proofs of the text and of whole words cover it too. Refusing words that no line ends in is only tested.
-- **A review** saves no file and makes no folder. That taking its turn with other runs makes no file either is only tested.
-- **A refresh** makes no folder. A poem that it saves is made from that file's own text, with this run's variants, so the rules above for a refrain that's found for you cover it too.
-- **What's saved.** A poem is only saved if you supply it, name it in `--correct` or pass `--refresh`. One that you supply goes under its own file's name, which no other file in the run has. Nothing else is saved but the index, and the program removes no file. Turning a file's name into a poem's name, and that into a path, is only tested, as is that no save follows a link to another poem.
-- **The index** has one row for each poem's file in the folder. A poem is only left out if its own file failed to load. That a run rebuilds it is only tested, as are the refrain and the rhyme ending in a row, the order of the rows, and writing them as CSV.
+- Each line expands to exactly the line that you supplied, and none is added or lost. No spelling of a refrain is stored twice.
+- A refrain never starts or ends inside a word. It has a word before it, and no letter after it.
+- When a refrain is found for you, just the lines that follow the pattern are shortened. They end in one phrase, apart from spacing and your variants, with the written rhyme before it if the poem has one. A couplet's first line is only shortened if its second is.
+- Such a refrain follows a written rhyme in most couplets, or is in both lines of the opening one. If that couplet's lines end in two different words, and neither ends in the refrain's letters, the refrain never rhymes with both, as `dil` does with `manzil` and `mehfil`.
+- A correction shortens just the lines that end in your words, apart from spacing and your variants, and keeps in full a couplet that departs from most. With `--no-refrain`, it shortens none.
+- A poem is only saved if you supply it, name it in `--correct` or pass `--refresh`. One that you supply goes under its own name, and one that's refreshed is made from its own file's text. Nothing else is saved but the index, and no file is removed.
+- A review saves no file, and neither a review nor a refresh makes a folder.
+- An index that's saved has one row for each poem's file, unless that file failed to load.
 
-**Checked on every run,** with a proof that the check can't be skipped
-- The old reader has expanded a file's exact bytes to the supplied text before it's saved. For a correction or a refresh, that's the text that it gave for the file being saved over.
-- Even with `--replace`, a supplied poem isn't saved over a file in which a correction of that text was found, or over one that the disk failed to read. Finding the mark and comparing the text are only tested. No correction is found in a file that's too damaged to read, as with a stray comma or UTF-16, so `--replace` overwrites that without warning.
+### Checked on every run
+
+It's proved that these checks can't be skipped.
+
+- The old reader expands a file's exact bytes to the poem's text before the file is saved.
 - A newly found refrain closes at least two couplets, and more than half of them.
-- Without `--replace`, the file that a supplied poem is about to be saved over is read first. The save only goes ahead if it was missing, or if it has the same text, no added field was found in it, and every letter of its refrain is still refrain in the new form. That comparison is proved too, and only keeps the stored poem if some of its refrain would go. Reading the options and the stored JSON is only tested, and that includes finding added fields. Another program that writes the file between that read and the save isn't noticed.
-- A refresh only saves over a file in which no correction and no added field was found, and only if the new refrain keeps every letter of the stored one and adds to it. Finding the mark and the fields is only tested.
+- A refresh, or a poem that's supplied without `--replace`, only saves over a file that has the same text, in which no added field or correction was found, and whose refrain loses no letter. A refresh also has to add to the refrain.
+- Even `--replace` doesn't save over a file in which a correction of that text was found, or one that the disk failed to read.
 
-**Only tested**
-- Which refrain is found, and that a poem without one gets none. These are judged from the writing alone. The search is compared with a plain one on generated poems.
-- Which spellings your variants link. Generated lists are compared with a plain model that writes out each phrase with every variant of its words.
-- That a good poem is accepted and indexed, that a damaged file is reported, and the exit codes.
-- Which doubts a review prints. They're compared with a plain reading of the rules on generated poems.
-- That a correction writes the mark, and keeps each added field or is refused. This is tested with drawn names, values and places.
-- That a refresh reaches every poem, changes just those whose refrain gains a word and loses none, and changes nothing the second time. This is compared with storing generated poems afresh.
-- That punctuation or a verse number may move out of a stored refrain.
-- The Python module.
-- Two runs at once take turns, and a crash leaves each poem old or new. The index may then be behind until the next run.
+These checks don't notice another program that writes the file just before the save. Nor do they find a correction in a file that's too damaged to read, as with a stray comma or UTF-16, so `--replace` overwrites that without warning.
+
+### Only tested
+
+Everything else is only tested. That includes some steps that the proofs and checks take as given:
+
+- The proofs don't say which characters are letters, digits or marks, which end a word, which Devanagari vowel has which sign, which words count as different, or how lines pair into couplets.
+- They don't cover reading your options and variants, working out which spellings those link, or passing them on when a poem is supplied or corrected.
+- They don't cover reading and writing the JSON, finding added fields and corrections, or comparing a correction's text with the one that you supply.
+- They don't cover turning a file's name into a path, or show that no save follows a link and that taking turns with other runs makes no file.
+
+It also includes these results:
+
+- Generated inputs are compared with a plain model for which refrain is found, if any, which spellings are linked, which doubts a review prints and which poems a refresh changes.
+- Other tests cover the order and contents of the index, that a good poem is accepted, that a correction keeps your added fields or is refused, the messages, the exit codes and the Python module.
+- Simulations show that two runs at once take turns, and that a crash leaves each poem old or new. The index may then be behind until the next run.
+
+## Changing the program
+
+NOTES.md has the exact rules. The tests of whole runs are in src/runs/, with a file for each kind of run, and the poems and helpers that tests share are in src/testing/.
