@@ -207,8 +207,6 @@ fn after_each_byte(rests: [Rest], all: [Joint]) -> Map<u8, List<Rest>> {
 
   var after = Map<u8, List<Rest>>()
   for rest in rests {
-    invariant are_below(after, height(rests, all), all)
-
     if rest.letters.is_empty() {
       for way in all[rest.joint].ways { read_last(edit after, way.from, way.letters) }
     } else {

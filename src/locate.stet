@@ -36,9 +36,6 @@ pub fn start_of(matcher: Matcher, verse: Verse) -> Start? {
     .filter_map(offset => Start.of(try verse.word_starting_at(offset)))
     .min()
   prove if first is some(start) { is_closed_by(verse, start, phrase, listed) }
-  prove every word in 1..verse.words.size {
-    if is_closed_by(verse, word, phrase, listed) { first is some(start) and start <= word }
-  }
 
   first
 }

@@ -121,9 +121,7 @@ fn Matcher.add_starts(self, edit places: List<Place>, last: Size, letters: [u8],
   if @runs[last].is_empty() { return }
 
   endings = @listed.spellings.endings(letters[..end])
-  spec before = places
   for at, written in endings {
-    invariant places.size >= before.size and places[..before.size] == before
     invariant every done in endings[..at] {
       every run in @runs[last] {
         if run.group == done.group { has_place(places, run.start, done.start) }

@@ -13,13 +13,6 @@ spec fn height(rests: [Rest], all: [Joint]) -> Int {
   rests.map(rest => size_of(rest, all)).max() else 0
 }
 
-// Whether all that's left after any byte is lower than `limit`.
-spec fn are_below(after: Map<u8, List<Rest>>, limit: Int, all: [Joint]) -> Bool {
-  every _, left in after {
-    limit > 0 and every rest in left { size_of(rest, all) < limit }
-  }
-}
-
 spec fn has_height(state: Int, rests: [Rest], heights: [Int], all: [Joint]) -> Bool {
   0 <= state < heights.size and heights[state] == height(rests, all)
 }
