@@ -18,6 +18,7 @@ pub data Way { from: Size, letters: [u8] }
 // `ends` has the position of each phrase's last joint.
 pub data Layout { joints: List<Joint>, ends: List<Size> }
 
+// Whether no way makes a path longer than its joint's `longest`.
 pub spec fn are_measured(joints: [Joint]) -> Bool {
   every joint in joints {
     every way in joint.ways {

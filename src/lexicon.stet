@@ -151,6 +151,8 @@ type Finish { state: Size, line: Size }
 // "kar" leaves just joint 1. An "n" then leaves "kyo" or "kyu", before joint 0.
 fn build_states(layout: Layout) -> (List<List<Step>>, List<Finish>) {
   proved require joints.are_measured(layout.joints)
+
+  // No more bytes can be read than the longest path has.
   claim every letters: [u8] {
     if state_after(result.0, letters) is not none {
       letters.size == 0 or any joint in layout.joints { letters.size <= joint.longest }
@@ -161,11 +163,9 @@ fn build_states(layout: Layout) -> (List<List<Step>>, List<Finish>) {
   spec top = height(whole, layout.joints)
   var steps: List<List<Step>> = [[]], waiting: List<(Size, List<Rest>)> = [(0, whole)]
   var shared = Map<List<Rest>, Size>(), finishes = List<Finish>()
-  spec var heights: [Int] = [top]
+  spec var heights: [Int] = [top]  // proofs/lexicon.stet explains these.
   while waiting.pop() is some((at, rests)) {
-    invariant steps.size > 0 and go_down(steps, heights) and heights[0] == top
-    invariant every (state, left) in waiting { has_height(state, left, heights, layout.joints) }
-    invariant every left, state in shared { has_height(state, left, heights, layout.joints) }
+    invariant heights.first() == top and are_heights(heights, steps, waiting, shared, layout.joints)
 
     for rest in rests {
       Joint { line, ways, .. } = layout.joints[rest.joint]
@@ -173,9 +173,8 @@ fn build_states(layout: Layout) -> (List<List<Step>>, List<Finish>) {
     }
 
     for byte, left in after_each_byte(rests, layout.joints) {
-      invariant steps.size > 0 and go_down(steps, heights) and heights[0] == top
-      invariant every (state, later) in waiting { has_height(state, later, heights, layout.joints) }
-      invariant every known, state in shared { has_height(state, known, heights, layout.joints) }
+      invariant heights.first() == top
+      invariant are_heights(heights, steps, waiting, shared, layout.joints)
       invariant has_height(at, rests, heights, layout.joints)
 
       // Two ways to write a word meet again at its joint, which keeps the automaton small.

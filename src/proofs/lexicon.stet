@@ -25,6 +25,19 @@ spec fn go_down(steps: [List<Step>], heights: [Int]) -> Bool {
   }
 }
 
+// Whether these are the heights of the states that have been made so far.
+spec fn are_heights(
+  heights: [Int],
+  steps: [List<Step>],
+  waiting: [(Size, List<Rest>)],
+  shared: Map<List<Rest>, Size>,
+  all: [Joint],
+) -> Bool {
+  go_down(steps, heights)
+    and (every (state, rests) in waiting { has_height(state, rests, heights, all) })
+    and every rests, state in shared { has_height(state, rests, heights, all) }
+}
+
 proof fn reading_goes_down(steps: [List<Step>], heights: [Int], letters: [u8]) {
   require steps.size > 0 and go_down(steps, heights)
   claim if state_after(steps, letters) is some(state) {
